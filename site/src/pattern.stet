@@ -1,0 +1,146 @@
+// Juggling patterns, written as jugglers write them: one number for each beat, which is the trip
+// taken by the marble that went in on that beat. A 0 stands for a beat with no marble.
+
+pub const longest_round = 9
+
+pub type Trip = Int where 0 <= it <= 9
+
+// One round of a pattern. Of all the places where the round could start, it's kept from the one
+// that reads highest, so 234, 342 and 423 are one value.
+pub type Pattern { pub readonly trips: List<Trip> }
+  claim @trips.size >= 1
+
+// Returns none unless these trips can go round for ever without a clash. A round that is itself a
+// repeat, such as 5353, is also refused, since it's the same pattern as its shorter round.
+pub fn Pattern.of(round: [Trip]) -> Pattern? {
+  claim (result is not none) == (round.size >= 1 and is_juggleable(round) and not is_repeat(round))
+  claim if result is some(pattern) { is_highest_rotation(pattern.trips, round) }
+
+  if round.is_empty() or not is_juggleable(round) or is_repeat(round) { return none }
+  Pattern { trips: highest_rotation(round) }
+}
+
+pub fn Pattern.parse(digits: Str) -> Pattern? {
+  var round = List<Trip>()
+  for digit in digits.bytes { round.push(try Trip.of(try digit.to_digit(10))) }
+  Pattern.of(round)
+}
+
+pub fn Pattern.digits(self) -> Text { @trips.map(trip => "{trip}").join("") }
+
+// The number of marbles in any pattern is the average of its trips.
+pub fn Pattern.marbles(self) -> Int { @trips.sum(trip => Int(trip)) / @trips.size }
+
+pub fn Pattern.trip_on(self, beat: Int) -> Trip { @trips[beat.floor_mod(@trips.size)] }
+
+// How many beats of a pattern it takes to be credited. That's two whole rounds, or more if it takes
+// longer than that for every marble to have had a turn.
+pub fn Pattern.beats_to_earn(self) -> Int {
+  claim result >= 2 * @trips.size
+
+  max(2 * @trips.size, @trips.max() else 0)
+}
+
+// Finds the pattern that the latest trips have repeated, using all the marbles that are in play.
+// The longest round wins, so the 333 in the middle of 42333 doesn't interrupt it.
+pub fn recognize(history: [Trip], marbles: Int) -> Pattern? {
+  // A pattern is credited only after a whole round of it has been followed by the same again.
+  claim if result is some(pattern) {
+    spec size = pattern.trips.size
+    spec end = history.size
+    end >= 2 * size
+      and (every at in end - size..end { history[at] == history[at - size] })
+      and is_highest_rotation(pattern.trips, history[end - size..])
+      and pattern.marbles() == marbles
+  }
+
+  for size in reverse 1..=min(longest_round, history.size / 2) {
+    pattern = Pattern.of(history[history.size - size..]) else continue
+    if pattern.marbles() == marbles and ends_in_rounds(history, size, pattern.beats_to_earn()) {
+      return pattern
+    }
+  }
+
+  none
+}
+
+// Whether the last `length` trips repeat themselves every `size` beats.
+fn ends_in_rounds(history: [Trip], size: Int, length: Int) -> Bool {
+  if length > history.size { return false }
+  for at in history.size - length + size..history.size {
+    if history[at] != history[at - size] { return false }
+  }
+
+  true
+}
+
+// Whether there's a marble to throw, and no two trips end on the same beat of the round.
+fn is_juggleable(round: [Trip]) -> Bool {
+  for later in 0..round.size {
+    for earlier in 0..later {
+      if (later + round[later] - earlier - round[earlier]) % round.size == 0 { return false }
+    }
+  }
+
+  round.any(trip => trip > 0)
+}
+
+fn is_repeat(round: [Trip]) -> Bool {
+  for start in 1..round.size {
+    if rotated(round, start) == round { return true }
+  }
+
+  false
+}
+
+fn rotated(round: [Trip], start: Int) -> List<Trip> { round[start..] + round[..start] }
+
+fn highest_rotation(round: [Trip]) -> List<Trip> {
+  require round.size >= 1
+  claim is_highest_rotation(result, round)
+
+  var highest = rotated(round, 0)
+  for start in 1..round.size {
+    candidate = rotated(round, start)
+    if candidate > highest { highest = candidate }
+  }
+
+  highest
+}
+
+spec fn started_at(round: [Trip], start: Int) -> [Trip] { round[start..] + round[..start] }
+
+spec fn is_highest_rotation(trips: [Trip], round: [Trip]) -> Bool {
+  (any start in 0..round.size { trips == started_at(round, start) })
+    and (every start in 0..round.size { started_at(round, start) <= trips })
+}
+
+// A pattern counts as the same wherever it starts.
+pub proof fn same_wherever_it_starts(round: [Trip], start: Int, first: [Trip], second: [Trip]) {
+  require 0 <= start < round.size
+  require is_highest_rotation(first, round)
+  require is_highest_rotation(second, started_at(round, start))
+  claim first == second
+
+  // Each is a rotation of the other's round, so neither can be higher than the other.
+  size = round.size
+  moved = started_at(round, start)
+  prove every at in 0..size { started_at(moved, at) <= first } by {
+    rotations_add_up(
+      round,
+      start,
+      at,
+      if start + at < size { start + at } else { start + at - size },
+    )
+  }
+
+  prove every at in 0..size { started_at(round, at) <= second } by {
+    rotations_add_up(round, start, if at >= start { at - start } else { at - start + size }, at)
+  }
+}
+
+proof fn rotations_add_up(round: [Trip], first: Int, second: Int, total: Int) {
+  require 0 <= first < round.size and 0 <= second < round.size and 0 <= total < round.size
+  require total == first + second or total == first + second - round.size
+  claim started_at(started_at(round, first), second) == started_at(round, total)
+}
