@@ -10,6 +10,7 @@ pub const intake = Point { x: 0.0, y: 580.0 }
 pub const exit_spacing = 60.0
 
 const gate_distance = 98.0
+const last_stretch = 125.0
 const slope = 0.07
 const curve_steps = 48
 
@@ -24,7 +25,7 @@ pub fn side(exit: Exit) -> F64 {
 }
 
 // How far from the screw each ramp swings out, starting with the lowest.
-const reaches: List<F64> = [142.0, 168.0, 218.0, 238.0, 296.0, 308.0, 374.0, 378.0]
+const reaches: List<F64> = [150.0, 168.0, 218.0, 238.0, 296.0, 308.0, 374.0, 378.0]
 
 pub fn exit_height(exit: Exit) -> F64 { intake.y - F64(exit - 1) * exit_spacing }
 
@@ -58,17 +59,25 @@ pub fn ramp_path(exit: Exit) -> Text {
   "M{on_chute(exit, 0.0).svg()} L{points.join(" L")}"
 }
 
-// Where a marble is on a ramp when it has some beats still to go. It rolls at a steady speed.
+// Where a marble is on a ramp when it has some beats still to go.
 pub fn on_ramp(exit: Exit, beats_to_go: F64) -> Point {
   points = courses[exit - lowest_exit]
   gaps = List.filled_by(points.size - 1, at => points[at].distance_to(points[at + 1]))
-  var rolled = gaps.sum() * max(1.0 - beats_to_go / F64(ramp_beats(exit)), 0.0)
+  var rolled = gaps.sum() - distance_to_go(gaps.sum(), F64(ramp_beats(exit)), beats_to_go)
   for at, gap in gaps {
     if rolled < gap { return points[at].toward(points[at + 1], rolled / gap) }
     rolled -= gap
   }
 
   intake
+}
+
+// The last beat covers the same stretch of gutter, whichever ramp a marble has come down.
+fn distance_to_go(length: F64, beats: F64, beats_to_go: F64) -> F64 {
+  if beats_to_go >= beats { return length }
+  if beats == 1.0 { return length * beats_to_go }
+  if beats_to_go <= 1.0 { return last_stretch * beats_to_go }
+  last_stretch + (length - last_stretch) * (beats_to_go - 1.0) / (beats - 1.0)
 }
 
 fn on_screw(entered: Int, tick: Int) -> Point {
