@@ -1,5 +1,6 @@
 import ./machine_view { MachinePicture }
 import ./play
+import ./timeline { Timeline }
 
 view Page() {
   <div class="page">
@@ -7,6 +8,7 @@ view Page() {
     <main>
       <div class="workbench"><MachinePicture session={play.session}/></div>
       <div class="controls">
+        <Timeline machine={play.session.machine} diary={play.session.diary}/>
         <button on.click={play.start_game()}>"Play"</button>
         <button on.pointerdown={play.tip()}>"Tip"</button>
       </div>

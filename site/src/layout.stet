@@ -93,6 +93,12 @@ pub fn roller_position(roller: Roller, tick: Int) -> Point {
   on_screw(roller.entered, roller.tipped_at).toward(on_ramp(roller.exit, beats_to_go), hop)
 }
 
+// A marble that loses a clash bounces back the way it came, and is out of the picture in a beat.
+pub fn bounce_position(roller: Roller, beats_since: F64) -> Point {
+  x = side(roller.exit) * 300.0 * beats_since
+  Point { x, y: intake.y - (900.0 - 1050.0 * beats_since) * beats_since }
+}
+
 // How far the thread has climbed since it last looked the same.
 pub fn thread_rise(tick: Int) -> F64 {
   F64(tick % ticks_per_exit) / F64(ticks_per_exit) * exit_spacing

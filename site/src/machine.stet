@@ -67,6 +67,10 @@ pub fn Machine.in_play(self) -> Int { @riders.size + @rollers.size }
 
 pub fn Machine.marble_count(self) -> Int { @in_play() + @hopper.size }
 
+pub fn Machine.colors(self) -> List<Int> {
+  @hopper + @riders.map(rider => rider.color) + @rollers.map(roller => roller.color)
+}
+
 pub fn Machine.is_booked(self, beat: Int) -> Bool { @rollers.any(roller => roller.due() == beat) }
 
 // Whether two marbles are on their way to the same beat.
@@ -79,7 +83,7 @@ pub fn Machine.load(edit self) {
   claim @hopper.size == (old @hopper).size + 1
   claim identical(self, Machine { ..old self, hopper: @hopper })
 
-  taken = @hopper + @riders.map(rider => rider.color) + @rollers.map(roller => roller.color)
+  taken = @colors()
   var color = 0
   while taken.has(color) { color += 1 }
   @hopper.push(color)

@@ -1,6 +1,7 @@
 // The machine as it stands at this moment: its marbles, its exits and the lamps of the run.
+import ./diary { Diary }
 import ./layout { exits, intake }
-import ./machine { Exit, Machine, ramp_beats }
+import ./machine { Exit, Machine, ramp_beats, ticks_per_beat }
 import ./machine_parts { Base, Brass, Ramps, Screw, Studs }
 import ./marble { Glass, Marble }
 import ./session { Session }
@@ -19,6 +20,7 @@ pub view MachinePicture(session: Session) {
     <Intake tick={session.machine.tick}/>
     <Marbles machine={session.machine}/>
     for exit in exits { <ExitSign exit={exit} machine={session.machine}/> }
+    <Clashes machine={session.machine} diary={session.diary}/>
   </svg>
 }
 
@@ -88,6 +90,25 @@ view Marbles(machine: Machine) {
   </g>
   if machine.riders.first() is some(highest) {
     <circle class="halo" cy={layout.rider_position(highest, machine.tick).y} r="20"/>
+  }
+}
+
+// Sparks fly from a clash, and each marble that didn't get in bounces away.
+view Clashes(machine: Machine, diary: Diary) {
+  for line in diary.lines {
+    :clashed(marble) = line.fate else continue
+    age = F64(machine.tick - marble.due() * ticks_per_beat) / F64(ticks_per_beat)
+    if age >= 1.0 { continue }
+    <circle
+      class="sparks"
+      cy={intake.y}
+      r={24.0 + 70.0 * age.sqrt()}
+      opacity={1.0 - age}
+      pathLength="48"
+    />
+    if not machine.colors().has(marble.color) {
+      <Marble color={marble.color} at={layout.bounce_position(marble, age)} radius={marble_radius}/>
+    }
   }
 }
 
