@@ -46,3 +46,18 @@ test "a clash is seen coming, and then one marble bounces out" {
   wait(1400ms)
   expect tab.count(css(".machine .marble")) == 2
 }
+
+test "the juggler waits for two whole rounds, and then performs the pattern under its name" {
+  tab = open_tab("/")
+  tab.click("Play")
+  tip_at(tab, "423423")
+  expect tab.is_visible("Repeat a pattern, and I'll juggle it.")
+  expect tab.count(css(".stage .marble")) == 0
+  tip_at(tab, "423")
+  expect tab.texts(css(".placard")) == ["The W 423"]
+  expect tab.count(css(".stage .marble")) == 3
+
+  before = tab.attribute(css(".stage .color-0"), "transform")
+  wait(100ms)
+  expect tab.attribute(css(".stage .color-0"), "transform") != before
+}

@@ -31,6 +31,9 @@ pub fn Pattern.digits(self) -> Text { @trips.map(trip => "{trip}").join("") }
 // The number of marbles in any pattern is the average of its trips.
 pub fn Pattern.marbles(self) -> Int { @trips.sum(trip => Int(trip)) / @trips.size }
 
+// A round is kept from where it reads highest, so no trip is longer than its first.
+pub fn Pattern.highest(self) -> Trip { @trips[0] }
+
 pub fn Pattern.trip_on(self, beat: Int) -> Trip { @trips[beat.floor_mod(@trips.size)] }
 
 // How many beats of a pattern it takes to be credited. That's two whole rounds, or more if it takes
@@ -38,7 +41,7 @@ pub fn Pattern.trip_on(self, beat: Int) -> Trip { @trips[beat.floor_mod(@trips.s
 pub fn Pattern.beats_to_earn(self) -> Int {
   claim result >= 2 * @trips.size
 
-  max(2 * @trips.size, @trips.max() else 0)
+  max(2 * @trips.size, @highest())
 }
 
 // Finds the pattern that the latest trips have repeated, using all the marbles that are in play.
