@@ -9,7 +9,7 @@ view Page() {
     <main>
       <div class="workbench"><MachinePicture session={play.session}/></div>
       <div class="controls">
-        <Stage pattern={play.session.credited.last()} is_moving={not play.is_paused}/>
+        <Stage pattern={play.session.patterns.last()} is_moving={not play.is_paused}/>
         <Timeline machine={play.session.machine} diary={play.session.diary}/>
         <button on.click={play.start_game()}>"Play"</button>
         <button on.pointerdown={play.tip()}>"Tip"</button>

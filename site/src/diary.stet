@@ -43,7 +43,7 @@ fn Diary.set_fate(edit self, beat: Int, fate: Fate) {
 }
 
 // How many lines come before the first marble that is still away.
-fn Diary.settled_count(self) -> Int {
+pub fn Diary.settled_count(self) -> Int {
   @lines.find_where(line => line.fate is :away) else @lines.size
 }
 

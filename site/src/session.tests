@@ -1,4 +1,5 @@
 import ./machine { Exit, ticks_per_beat, ticks_per_exit }
+import ./names { classics }
 
 // Plays for some beats, and presses whenever `wants` approves of the trip that a press would start.
 fn play(edit session: Session, beats: Int, wants: fn(Machine, Roller) -> Bool) -> List<Event> {
@@ -59,7 +60,7 @@ test "the game can be won by moving up an exit for each new marble" {
   var session = Session.game()
   _ = play(edit session, 200, (machine, aim) => aim.exit == machine.marble_count())
   expect session.has_won and session.clashes == 0 and session.most_in_play == 9
-  expect session.credited.map(found => found.digits()) == ["3", "4", "5", "6", "7", "8", "9"]
+  expect session.patterns.map(found => found.digits()) == ["3", "4", "5", "6", "7", "8", "9"]
 }
 
 test "a pattern that goes on is announced once" {
@@ -79,4 +80,68 @@ test "whoever presses only for free beats never has a clash" (presses: List<u8>)
   }
 
   expect session.clashes == 0 and session.machine.marble_count() >= first_marbles
+}
+
+fn parsed(digits: Str) -> Pattern { Pattern.parse(digits) else panic("not a pattern") }
+
+fn follow_lesson(edit lesson: Session, beats: Int) -> List<Event> {
+  var events = List<Event>()
+  for _ in 0..beats * ticks_per_beat {
+    events.append(lesson.advance())
+    while lesson.machine.aim() is some(aim) and aim.exit == lesson.cue() {
+      events.append(lesson.press())
+    }
+  }
+
+  events
+}
+
+test "every pattern in the book can be learned, and is credited as its last lamp is lit" {
+  for pattern in classics + [parsed("900000000"), parsed("4233")] {
+    var lesson = Session.lesson(pattern)
+    while lesson.lamps < lesson.lamp_count() {
+      expect lesson.patterns.is_empty() and lesson.machine.beat() < 30
+      expect not follow_lesson(edit lesson, 1).has(:slipped)
+    }
+
+    expect lesson.patterns == [pattern] and not lesson.is_over()
+    expect lesson.machine.in_play() == pattern.marbles()
+  }
+}
+
+test "a demo plays its pattern, ignores presses, and earns the player nothing" {
+  for pattern in classics {
+    var demo = Session.demo(pattern)
+    expect demo.patterns == [pattern]
+    for _ in 0..10 * ticks_per_beat {
+      expect demo.advance().all(event => event is :tipped(_) | :beat(:caught(_) | :empty))
+      expect demo.press().is_empty()
+    }
+  }
+}
+
+test "a lesson starts again after a marble is tipped too early" {
+  var lesson = Session.lesson(parsed("423"))
+  expect play_exit(edit lesson, 2, 3).has(:slipped)
+  expect lesson.slip?.wanted == 4 and lesson.slip?.was_early == true and lesson.cue() is none
+  _ = follow_lesson(edit lesson, 2)
+  expect lesson.slip is none and lesson.machine.hopper.size == 3
+  expect follow_lesson(edit lesson, 10).has(:credited(parsed("423")))
+}
+
+test "a marble that is carried past its exit is a slip, even at the top" {
+  for (digits, wanted, beats) in [("3", 3, 3), ("97", 9, 6)] {
+    var lesson = Session.lesson(parsed(digits))
+    expect play(edit lesson, beats, (_, _) => false).count(event => event is :slipped) == 1
+    expect lesson.slip?.wanted == wanted and lesson.slip?.was_early == false
+  }
+}
+
+test "a game that is over keeps its result, and takes no more presses" {
+  var session = Session.game()
+  _ = play(edit session, 200, (machine, aim) => aim.exit == machine.marble_count())
+  for _ in 0..20 * ticks_per_beat {
+    _ = session.advance()
+    expect session.press().is_empty() and session.has_won and session.lamps == 22
+  }
 }
