@@ -10,6 +10,7 @@
   --wall: #10292f;
   --panel: #0b1e23;
   --cream: #f7ecd4;
+  --faint: #a5bfc0;
   --brass: #e8b85a;
   --brass-dark: #94692a;
   --wood: #c98f52;
@@ -40,7 +41,25 @@ body {
 
 .page { max-width: 1400px; margin: auto; padding: 0 20px; }
 .page > header { display: flex; align-items: center; gap: 6px; height: 60px; }
+h1, h2, h3 { font-family: var(--font-heading); }
 h1 { margin: 0 auto 0 0; font-size: 1.5rem; }
 
-main { display: grid; grid-template-columns: minmax(0, 1fr) minmax(340px, 36%); gap: 20px; }
-.workbench { position: relative; height: calc(100dvh - 76px); }
+main {
+  display: grid;
+  grid-template:
+    "machine stage" minmax(0, 1fr)
+    "machine timeline" auto
+    "machine controls" auto / minmax(0, 1fr) clamp(320px, 36%, 500px);
+  gap: 8px 20px;
+  height: clamp(540px, 100dvh - 76px, 800px);
+}
+
+.workbench { grid-area: machine; position: relative; min-height: 0; }
+.tappable { height: 100%; touch-action: manipulation; user-select: none; -webkit-tap-highlight-color: transparent; }
+.stage { grid-area: stage; }
+.timeline { grid-area: timeline; }
+.controls { grid-area: controls; }
+
+dialog { color: var(--cream); background: var(--panel); border: 2px solid var(--brass-dark); }
+dialog > header { display: flex; align-items: start; justify-content: space-between; }
+dialog hgroup p { color: var(--faint); }

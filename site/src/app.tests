@@ -1,12 +1,11 @@
-import test_tabs { css, open_tab, wait }
-import ./playing { tip_at, wait_for_exit }
+import test_tabs { BrowserTab, css, wait }
+import ./playing { advice, figures, open_page, start_game, tip_at, wait_for_exit }
 
 with test_tabs
 
 test "the exit beside the highest marble lights up, and a press sends the marble down its ramp" {
-  tab = open_tab("/")
-  tab.click("Play")
-  wait(2800ms)
+  tab = start_game()
+  wait(3s)  // This is just after beat 2.
   expect tab.texts(css(".exit.current text")) == ["3"]
   tab.click("Tip")
   expect tab.count(css(".rollers .marble.color-0")) == 1
@@ -14,16 +13,14 @@ test "the exit beside the highest marble lights up, and a press sends the marble
 }
 
 test "an exit that would clash is crossed out" {
-  tab = open_tab("/")
-  tab.click("Play")
+  tab = start_game()
   wait(3500ms)
   tab.click("Tip")
   expect tab.texts(css(".exit.booked text")) == ["3"]
 }
 
 test "the timeline shows each trip's number, the beats that are taken, and where a press would go" {
-  tab = open_tab("/")
-  tab.click("Play")
+  tab = start_game()
   tip_at(tab, "55")
   wait_for_exit(tab, "5")
 
@@ -36,8 +33,7 @@ test "the timeline shows each trip's number, the beats that are taken, and where
 }
 
 test "a clash is seen coming, and then one marble bounces out" {
-  tab = open_tab("/")
-  tab.click("Play")
+  tab = start_game()
   tip_at(tab, "43")
   expect tab.count(css(".coming.clash .marble")) == 2 and tab.count(css(".sparks")) == 0
   wait(3500ms)
@@ -48,8 +44,7 @@ test "a clash is seen coming, and then one marble bounces out" {
 }
 
 test "the juggler waits for two whole rounds, and then performs the pattern under its name" {
-  tab = open_tab("/")
-  tab.click("Play")
+  tab = start_game()
   tip_at(tab, "423423")
   expect tab.is_visible("Repeat a pattern, and I'll juggle it.")
   expect tab.count(css(".stage .marble")) == 0
@@ -60,4 +55,83 @@ test "the juggler waits for two whole rounds, and then performs the pattern unde
   before = tab.attribute(css(".stage .color-0"), "transform")
   wait(100ms)
   expect tab.attribute(css(".stage .color-0"), "transform") != before
+}
+
+test "the page opens on a demo, which a tap on the machine doesn't disturb" {
+  tab = open_page()
+  expect tab.texts(css(".placard")) == ["Leapfrog 534"] and not tab.is_visible("Tip")
+  for _ in 0..10 {
+    tab.click(css(".tappable"))
+    wait(700ms)
+  }
+
+  expect tab.texts(css(".timeline .digit")).join("").contains("534534534")
+}
+
+test "following the coach lights the lamps, and brings in a fourth marble" {
+  tab = start_game()
+  expect figures(tab) == ["0 of 9", "0 of 10", "0"] and advice(tab).contains("exit 3")
+
+  // The seventh marble is tipped just before beat 8, by when four have been caught.
+  tip_at(tab, "3333333")
+  expect figures(tab) == ["3 of 9", "4 of 10", "3"]
+  expect tab.count(css(".lamp.lit")) == 4 and tab.count(css(".lamp")) == 10
+
+  tip_at(tab, "333333")
+  expect advice(tab) == "A new marble is waiting for an empty beat. Move up to exit 4 to make one."
+  expect tab.count(css(".hopper .marble")) == 1 and figures(tab) == ["3 of 9", "0 of 12", "3"]
+
+  tip_at(tab, "44444444")
+  expect figures(tab) == ["4 of 9", "5 of 12", "4"]
+    and tab.texts(css(".placard")) == ["The Fountain 4"]
+}
+
+test "two clashes end the game, and it can be played again" {
+  tab = start_game()
+  tip_at(tab, "433")
+  expect advice(tab) == "Two marbles are heading for the same beat!"
+  tip_at(tab, "4")
+  expect advice(tab).starts_with("Clash!") and not tab.is_visible("Play again")
+  tip_at(tab, "3")
+  wait(5s)
+  expect tab.is_visible("You kept 3 marbles going, with 2 clashes.") and tab.is_disabled("Tip")
+
+  tab.click("Play again")
+  expect figures(tab) == ["0 of 9", "0 of 10", "3"] and tab.count(css(".hopper .marble")) == 3
+  expect tab.is_focused("Tip")
+}
+
+test "a paused machine stands still, and the press that restarts it tips nothing" {
+  tab = start_game()
+  wait_for_exit(tab, "3")
+  tab.click("Pause")
+  wait(10s)
+  expect tab.is_visible("Paused") and tab.texts(css(".exit.current text")) == ["3"]
+  tab.click("Tip")
+  expect not tab.is_visible("Paused") and tab.count(css(".rollers .marble")) == 0
+  wait_for_exit(tab, "4")
+}
+
+test "a click, a tap on the machine and Enter each tip exactly one marble" {
+  tab = start_game()
+  wait_for_exit(tab, "8")
+  tab.click("Tip")
+  expect tab.count(css(".rollers .marble")) == 1
+  tab.click(css(".tappable"))
+  expect tab.count(css(".rollers .marble")) == 2
+  tab.press_in("Tip", "enter")
+  expect tab.count(css(".rollers .marble")) == 3
+}
+
+test "the coach explains a marble that spills" {
+  tab = start_game()
+  wait(8s)
+  expect advice(tab).starts_with("Catches don't count if a marble spills")
+}
+
+test "the game pauses when its tab is left" {
+  tab = start_game()
+  tab.hide()
+  tab.show()
+  expect tab.is_visible("Paused")
 }

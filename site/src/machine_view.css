@@ -12,6 +12,9 @@
 .exit.current.booked circle { fill: var(--booked); }
 .exit.current.booked path { stroke: white; }
 
+.cue circle { fill: none; stroke: #ffe27a; stroke-width: 5; }
+.cue path { fill: #ffe27a; stroke: #3a1d0c; stroke-width: 2; }
+
 .intake { fill: #0a1c22; stroke: var(--brass); stroke-width: 5; }
 .pulse { fill: var(--cream); }
 .halo { fill: none; stroke: white; stroke-width: 3; }

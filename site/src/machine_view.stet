@@ -18,8 +18,11 @@ pub view MachinePicture(session: Session) {
     <Base tick={session.machine.tick}/>
     <Lamps lit={session.lamps} count={session.lamp_count()}/>
     <Intake tick={session.machine.tick}/>
-    <Marbles machine={session.machine}/>
+    <Marbles machine={session.machine} may_feed={session.may_feed_next()}/>
     for exit in exits { <ExitSign exit={exit} machine={session.machine}/> }
+    if session.mode is :lesson(_) and session.cue() is some(cue) and Exit.of(cue) is some(exit) {
+      <Star exit={exit}/>
+    }
     <Clashes machine={session.machine} diary={session.diary}/>
   </svg>
 }
@@ -53,6 +56,17 @@ view ExitSign(exit: Exit, machine: Machine) {
   </g>
 }
 
+// A lesson's cue, over the exit that the highest marble should take.
+view Star(exit: Exit) {
+  <g class="cue" data-exit="{exit}" transform="translate({layout.on_chute(exit, 60.0).svg()})">
+    <circle r="28"/>
+    <path
+      transform="translate({layout.side(exit) * 24.0} -32)"
+      d="M0 -19 l5.5 12 13 1.5 -9.6 9 2.6 13 -11.5 -6.5 -11.5 6.5 2.6 -13 -9.6 -9 13 -1.5 z"
+    />
+  </g>
+}
+
 // The ring swells on each beat.
 view Intake(tick: Int) {
   live pulse = max(1.0 - layout.beat_phase(tick) * 3.0, 0.0)
@@ -67,8 +81,8 @@ view Intake(tick: Int) {
   <circle class="intake" cx={intake.x} cy={intake.y} r="22"/>
 }
 
-view Marbles(machine: Machine) {
-  live is_feeding = not machine.is_booked(machine.beat() + 1)
+view Marbles(machine: Machine, may_feed: Bool) {
+  live is_feeding = may_feed and not machine.is_booked(machine.beat() + 1)
   live advance = if @is_feeding { (layout.beat_phase(machine.tick) - 0.6) / 0.4 } else { 0.0 }
 
   <g class="hopper">

@@ -60,6 +60,10 @@ const creatures: List<Text> = [
 pub fn name_of(pattern: Pattern) -> Text {
   if entries.first_where(entry => entry.pattern == pattern) is some(known) { return known.name }
 
-  number = pattern.digits().to_int() else panic("a round is too long to name")
+  var number = 0
+  for trip in pattern.trips {
+    number = (number * 10 + trip) % (manners.size * creatures.size)
+  }
+
   "The {manners[number % manners.size]} {creatures[number % creatures.size]}"
 }

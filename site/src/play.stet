@@ -1,23 +1,73 @@
 // The session that is on the page, and the clock that turns it.
 import ./machine { ticks_per_beat }
-import ./session { Session }
+import ./pattern { Pattern }
+import ./progress
+import ./session { Event, Session }
 
 const beat_ms = 1400.0
+const opening_act = Pattern.parse("534") else panic("the opening act can't be juggled")
 
-pub var session = Session.game()
-pub var is_paused = true
+pub var session = Session.demo(opening_act)
+pub var is_paused = Window.matches_media("(prefers-reduced-motion: reduce)")
+
+// A game that is under way waits here while the player watches or learns a pattern.
+var game_set_aside: Session? = none
+pub live has_game_waiting = @game_set_aside is not none
+
+// The latest pattern of this session, if the player had never juggled it before.
+pub var new_find: Pattern? = none
 
 pub fn start_game() {
-  @session = Session.game()
-  @is_paused = false
+  @game_set_aside = none
+  begin(Session.game())
 }
 
+pub fn start_lesson(pattern: Pattern) { step_aside_for(Session.lesson(pattern)) }
+
+pub fn start_demo(pattern: Pattern) { step_aside_for(Session.demo(pattern)) }
+
+pub fn return_to_game() {
+  begin(@game_set_aside.take() else return)
+  @is_paused = true
+}
+
+fn step_aside_for(take next: Session) {
+  if @session.mode is :game and not @session.is_over() { @game_set_aside = @session }
+  begin(next)
+}
+
+fn begin(take next: Session) {
+  @session = next
+  @is_paused = false
+  @new_find = none
+  if @session.takes_presses() { Window.focus("tip") }
+}
+
+pub fn toggle_pause() { @is_paused = not @is_paused }
+
+// A demo has no player to wait for, so it carries on.
+pub fn wait_for_player() {
+  if @session.takes_presses() { @is_paused = true }
+}
+
+// While the machine is paused, a press only sets it going again.
 pub fn tip() {
-  if not @is_paused { _ = @session.press() }
+  if not @session.takes_presses() { return }
+  if @is_paused { @is_paused = false } else { react(@session.press()) }
+}
+
+fn react(events: [Event]) {
+  for event in events {
+    match event {
+      :credited(pattern) => @new_find = if progress.add_pattern(pattern) { pattern } else { none }
+      :beat(_) => progress.note_marbles(@session.most_in_play)
+      else => {}
+    }
+  }
 }
 
 task turn_screw {
-  run while not @is_paused and not @session.is_over()
+  run while not @is_paused
 
   var last_frame = await Window.next_frame(), ticks_owed = 0.0
   loop {
@@ -27,8 +77,16 @@ task turn_screw {
     ticks_owed += min(now - last_frame, 100.0) / beat_ms * F64(ticks_per_beat)
     last_frame = now
     while ticks_owed >= 1.0 {
-      _ = @session.advance()
+      react(@session.advance())
       ticks_owed -= 1.0
     }
+  }
+}
+
+// Presses don't reach a window that has lost the focus, so the game waits for its player.
+task pause_when_left {
+  loop {
+    await Window.wait_for(["blur"])
+    wait_for_player()
   }
 }

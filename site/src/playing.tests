@@ -1,11 +1,28 @@
 // Helpers for the page tests.
-import test_tabs { BrowserTab, css, wait }
+import test_tabs { BrowserTab, css, open_tab, wait }
+
+// Every frame has to be drawn, so a low frame rate keeps the tests quick.
+pub fn open_page() -> BrowserTab {
+  tab = open_tab("/")
+  tab.set_frame_rate(10)
+  tab
+}
+
+pub fn start_game() -> BrowserTab {
+  tab = open_page()
+  tab.click("Play")
+  tab
+}
+
+pub fn advice(tab: BrowserTab) -> Text { tab.texts(css(".advice")).join("") }
+
+pub fn figures(tab: BrowserTab) -> List<Text> { tab.texts(css(".figures dd")) }
 
 // Waits until the highest marble is beside an exit.
 pub fn wait_for_exit(tab: BrowserTab, exit: Str) {
-  for _ in 0..400 {
+  for _ in 0..200 {
     if tab.texts(css(".exit.current text")) == [exit] { return }
-    wait(50ms)
+    wait(100ms)
   }
 
   panic("no marble reached exit {exit}")

@@ -1,4 +1,5 @@
 .stage {
+  position: relative;
   display: flex;
   flex-direction: column;
   margin: 0;
@@ -23,11 +24,23 @@ figcaption {
   text-align: center;
 }
 
+.rosette {
+  position: absolute;
+  top: 10px;
+  right: 10px;
+  padding: 3px 10px;
+  border-radius: 1rem;
+  color: #082019;
+  background: var(--free);
+  font-weight: bold;
+  rotate: 4deg;
+}
+
 .digits { margin-left: 0.4em; color: var(--paint); font-weight: bold; letter-spacing: 0.2em; }
 .waiting { font-size: 0.95rem; font-style: italic; }
 
 @media (prefers-reduced-motion: no-preference) {
-  .placard { animation: announce 0.7s ease-out; }
+  .placard, .rosette { animation: announce 0.7s ease-out; }
 }
 
 @keyframes announce { from { scale: 1.7; opacity: 0; } 50% { scale: 0.95; opacity: 1; } }

@@ -5,7 +5,7 @@ import ./names { name_of }
 import ./pattern { Pattern }
 import ./point { Point }
 
-pub view Stage(pattern: Pattern?, is_moving: Bool) {
+pub view Stage(pattern: Pattern?, is_new: Bool, is_moving: Bool) {
   var seconds = 0.0
 
   task perform {
@@ -21,8 +21,8 @@ pub view Stage(pattern: Pattern?, is_moving: Bool) {
 
   <figure class="stage">
     <svg
-      viewBox="-224 -176 448 256"
-      preserveAspectRatio="xMidYMid slice"
+      viewBox="-205 -176 410 256"
+      preserveAspectRatio="xMidYMax meet"
       role="img"
       aria-label="The juggler"
     >
@@ -37,6 +37,7 @@ pub view Stage(pattern: Pattern?, is_moving: Bool) {
         />
       }
     </svg>
+    if is_new { <span class="rosette">"New in your book!"</span> }
     <figcaption aria-live="polite">
       if pattern is some(act) {
         <span class="placard" key={act.digits()}>
@@ -104,17 +105,18 @@ view Arm(side: F64, hand: Point) {
   <circle class="skin" cx={hand.x} cy={hand.y} r="4.6"/>
 }
 
+// The scenery is much larger than the picture, so that it fills a frame of any shape.
 view Scenery() {
-  <rect class="backdrop" x="-400" y="-300" width="800" height="400"/>
-  <path class="beam" d="M-30 -260 H30 L112 62 H-112 Z"/>
-  <rect class="boards" x="-400" y="48" width="800" height="100"/>
+  <rect class="backdrop" x="-700" y="-600" width="1400" height="700"/>
+  <path class="beam" d="M0 -400 L112 62 H-112 Z"/>
+  <rect class="boards" x="-700" y="48" width="1400" height="100"/>
   <ellipse class="pool" cy="62" rx="112" ry="12"/>
   for side in [-1, 1] {
     <g transform="scale({side} 1)">
-      <path class="curtain" d="M400 -300 H118 Q112 -90 196 -22 Q172 20 168 66 H400 Z"/>
+      <path class="curtain" d="M700 -600 H118 V-300 Q112 -90 196 -22 Q172 20 168 66 H700 Z"/>
       <path
         class="folds"
-        d="M146 -300 Q140 -100 203 -24 Q188 20 187 66 M176 -300 Q170 -100 211 -24 Q205 20 206 66 M206 -300 Q200 -100 219 -24"
+        d="M146 -600 V-300 Q140 -100 203 -24 Q188 20 187 66 M176 -600 V-300 Q170 -100 211 -24 Q205 20 206 66"
       />
       <path class="cord" d="M194 -23 Q212 -14 240 -26"/>
     </g>

@@ -1,0 +1,86 @@
+import test_tabs { BrowserTab, css, wait }
+import ./playing { advice, figures, open_page, start_game, tip_at, wait_for_exit }
+
+with test_tabs
+
+fn juggled(tab: BrowserTab) -> List<Text> {
+  tab.click("Pattern book")
+  names = tab.texts(css(".book .found h4"))
+  tab.click("Close")
+  names
+}
+
+fn learn(tab: BrowserTab, name: Str) {
+  tab.click("Pattern book")
+  tab.click("Learn {name}")
+}
+
+test "the book starts with nothing juggled, and watching a pattern doesn't change that" {
+  tab = open_page()
+  tab.click("Pattern book")
+  expect tab.is_visible("You've juggled 0 of the 31 classics, and 0 of your own.")
+  expect tab.count(css(".book li")) == 31
+  tab.click("Watch The Tower")
+  wait(15s)
+  expect tab.texts(css(".placard")) == ["The Tower 753"] and tab.count(css(".stage .marble")) == 5
+  expect juggled(tab).is_empty()
+}
+
+test "a lesson stars each exit in turn, and its pattern is still in the book after a reload" {
+  tab = open_page()
+  learn(tab, "The W")
+  expect figures(tab) == ["The W", "423"] and advice(tab).ends_with("so press quickly.")
+  for exit in "423423423".chars {
+    wait_for_exit(tab, "{exit}")
+    expect tab.attribute(css(".cue"), "data-exit") == "{exit}"
+    tab.click("Tip")
+  }
+
+  expect advice(tab) == "You've got it: The W!" and tab.is_visible("New in your book!")
+  tab.reload()
+  expect juggled(tab) == ["The W"] and tab.texts(css(".found-count")) == ["1"]
+}
+
+test "a slip is explained, and the lesson starts again" {
+  tab = open_page()
+  learn(tab, "The Fountain")
+  tip_at(tab, "43")
+  expect advice(tab) == "Too early. That marble wanted exit 4. Here it comes again."
+  wait(3s)
+  expect tab.count(css(".hopper .marble")) == 4
+  wait_for_exit(tab, "5")
+  expect advice(tab).starts_with("Too late. That marble wanted exit 4.")
+}
+
+test "a pattern that is juggled again from another start isn't a new find" {
+  tab = start_game()
+  tip_at(tab, "423342334233")
+  expect tab.texts(css(".placard")) == ["The Wayward Otter 4233"]
+  expect tab.is_visible("New in your book!")
+
+  tab.reload()
+  tab.click("Play")
+  tip_at(tab, "3423342334233")
+  expect tab.texts(css(".placard")) == ["The Wayward Otter 4233"]
+  expect not tab.is_visible("New in your book!")
+  tab.click("Pattern book")
+  expect tab.is_visible("You've juggled 0 of the 31 classics, and 1 of your own.")
+  expect tab.texts(css(".book .found .digits")) == ["4233"]
+}
+
+test "a game waits while the player reads the book and takes lessons" {
+  tab = start_game()
+  tip_at(tab, "3333333")
+  learn(tab, "Five Cascade")
+  tip_at(tab, "55555")
+  learn(tab, "The Hold")
+  tab.click("Back to game")
+  expect tab.is_visible("Paused") and figures(tab) == ["3 of 9", "4 of 10", "3"]
+}
+
+test "saved entries that aren't patterns, or are the same pattern, aren't counted" {
+  tab = open_page()
+  tab.store(:local, "progress", `{"found": ["43", "", "x", "342", "423"], "most_marbles": 6}`)
+  tab.click("Play")
+  expect juggled(tab) == ["The W"] and figures(tab).last() == "6"
+}

@@ -1,0 +1,99 @@
+// The one piece of advice that matters most at this moment.
+import ./machine { top_exit }
+import ./names { name_of }
+import ./pattern { Pattern }
+import ./session { Session, first_marbles, most_marbles }
+
+pub type Tone = plain | good | bad
+
+pub data Advice { text: Text, tone: Tone = :plain }
+
+// A clash is talked about for this many beats.
+const beats_of_regret = 3
+
+pub fn advise(session: Session) -> Advice {
+  match session.mode {
+    :game => advise_player(session)
+    :lesson(pattern) => advise_pupil(session, pattern)
+    :demo(_) => Advice {
+      text: "A press tips the highest marble down a ramp. Keep them all going, and never let two "
+        + "come back on the same beat.",
+    }
+  }
+}
+
+fn advise_player(session: Session) -> Advice {
+  machine = session.machine
+  marbles = machine.marble_count()
+  if session.has_won {
+    return good("All nine marbles are in play, and there's no room for more.")
+  }
+
+  if session.has_lost() { return bad("One marble isn't juggling.") }
+  if has_just_clashed(session) {
+    return bad("Clash! A marble is lost. Let the crossed-out exits go by.")
+  }
+
+  if machine.is_clash_coming() { return bad("Two marbles are heading for the same beat!") }
+  if machine.rollers.any(roller => roller.has_spilled) {
+    return bad("Catches don't count if a marble spills over the top. Tip by exit {top_exit}.")
+  }
+
+  if marbles == first_marbles and session.patterns.is_empty() {
+    return plain("Tip each marble as it reaches exit 3. That's one press on every beat.")
+  }
+
+  if not machine.hopper.is_empty() {
+    return good("A new marble is waiting for an empty beat. Move up to exit {marbles} to make one.")
+  }
+
+  if marbles == most_marbles { return plain("That's all nine! Light every lamp to finish.") }
+  plain("Exit {marbles} fills every beat. Mix in higher and lower ones to find new patterns.")
+}
+
+fn advise_pupil(session: Session, pattern: Pattern) -> Advice {
+  if session.slip is some(slip) {
+    timing = if slip.was_early { "early" } else { "late" }
+    return bad("Too {timing}. That marble wanted exit {slip.wanted}. Here it comes again.")
+  }
+
+  if session.lamps == session.lamp_count() { return good("You've got it: {name_of(pattern)}!") }
+  hint = if needs_quick_presses(pattern) {
+    " Some marbles leave together, so press quickly."
+  } else {
+    ""
+  }
+
+  plain("Tip each marble at the starred exit until every lamp is lit.{hint}")
+}
+
+fn has_just_clashed(session: Session) -> Bool {
+  since = session.machine.beat() - beats_of_regret
+  session.diary.lines.any(line => line.fate is :clashed(marble) and marble.due() > since)
+}
+
+// A marble that is one beat behind another is two exits below it, so both are due out at once.
+fn needs_quick_presses(pattern: Pattern) -> Bool {
+  for beat, trip in pattern.trips {
+    for later in 1..=trip / 2 {
+      next = pattern.trip_on(beat + later)
+      if next > 0 and next == trip - 2 * later { return true }
+    }
+  }
+
+  false
+}
+
+fn plain(text: Str) -> Advice { Advice { text } }
+
+fn good(text: Str) -> Advice { Advice { text, tone: :good } }
+
+fn bad(text: Str) -> Advice { Advice { text, tone: :bad } }
+
+test "a pattern needs quick presses only if two of its marbles leave together" {
+  for (digits, is_quick) in [
+    ("3", false), ("423", true), ("60", false), ("55500", false), ("420", true),
+  ] {
+    expect Pattern.parse(digits).map(pattern => needs_quick_presses(pattern)) == is_quick
+  }
+}

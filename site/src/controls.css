@@ -1,0 +1,36 @@
+.controls { display: grid; gap: 10px; }
+
+.advice {
+  display: flex;
+  align-items: center;
+  min-height: 3.9rem;
+  margin: 0;
+  padding: 6px 14px;
+  border-left: 4px solid var(--brass);
+  border-radius: 4px 10px 10px 4px;
+  background: var(--panel);
+  font-size: 1rem;
+  line-height: 1.35;
+}
+
+.tone-good { border-color: var(--free); background: #11382f; }
+.tone-bad { border-color: var(--booked); background: #431c1f; }
+
+.figures { display: flex; margin: 0; text-align: center; }
+.figures div { flex: 1; }
+dt { color: var(--faint); font-size: 0.72rem; letter-spacing: 0.1em; text-transform: uppercase; }
+dd { margin: 0; font: bold 1.2rem var(--font-heading); font-variant-numeric: tabular-nums; }
+
+.buttons { display: flex; gap: 10px; }
+.buttons button { height: 58px; touch-action: manipulation; user-select: none; }
+
+.big {
+  flex: 1;
+  border: 0;
+  color: #3a1d0c;
+  background: linear-gradient(#ffdf8e, #e3a63c);
+  box-shadow: 0 4px 0 var(--brass-dark);
+  font: bold 1.5rem var(--font-heading);
+}
+
+.big:active { translate: 0 3px; box-shadow: 0 1px 0 var(--brass-dark); }

@@ -1,0 +1,63 @@
+// The panel under the stage, with the coach's advice, the figures and the big button.
+import ./coach { advise }
+import ./names { name_of }
+import ./play
+import ./progress
+import ./session { Session, most_marbles }
+
+pub view Controls(session: Session) {
+  live advice = advise(session)
+
+  <section class="controls" aria-label="Controls">
+    <p class="advice tone-{@advice.tone.name}" role="status">{@advice.text}</p>
+    match session.mode {
+      :game => {
+        <Figures session={session}/>
+        <div class="buttons"><TipButton is_over={session.is_over()}/></div>
+      }
+      :lesson(pattern) => {
+        <dl class="figures">
+          <div><dt>"Learning"</dt><dd>{name_of(pattern)}</dd></div>
+          <div><dt>"Exits"</dt><dd>{pattern.digits()}</dd></div>
+        </dl>
+        <div class="buttons"><TipButton is_over={false}/><GameButton is_big={false}/></div>
+      }
+      :demo(pattern) => {
+        <div class="buttons">
+          <GameButton is_big={true}/>
+          <button on.click={play.start_lesson(pattern)}>"Learn this one"</button>
+        </div>
+      }
+    }
+  </section>
+}
+
+view GameButton(is_big: Bool) {
+  if play.has_game_waiting {
+    <button class.big={is_big} on.click={play.return_to_game()}>"Back to game"</button>
+  } else {
+    <button class.big={is_big} on.click={play.start_game()}>"Play"</button>
+  }
+}
+
+view Figures(session: Session) {
+  <dl class="figures">
+    <div><dt>"In play"</dt><dd>"{session.machine.in_play()} of {most_marbles}"</dd></div>
+    <div><dt>"Clean run"</dt><dd>"{session.lamps} of {session.lamp_count()}"</dd></div>
+    <div><dt>"Your best"</dt><dd>"{progress.most_marbles}"</dd></div>
+  </dl>
+}
+
+// A pointer tips as it goes down, since timing matters. A click that no pointer made comes from the
+// keyboard or from a screen reader.
+view TipButton(is_over: Bool) {
+  <button
+    id="tip"
+    class="big"
+    disabled={is_over}
+    on.pointerdown={if event.button == 0 { play.tip() }}
+    on.click={if event.click_count == 0 { play.tip() }}
+  >
+    "Tip"
+  </button>
+}

@@ -1,0 +1,24 @@
+.notice {
+  position: absolute;
+  left: 50%;
+  translate: -50%;
+  display: flex;
+  align-items: center;
+  gap: 14px;
+  border: 2px solid var(--brass);
+  border-radius: 14px;
+  background: var(--panel);
+  box-shadow: 0 10px 40px #000a;
+}
+
+.paused { top: 4px; padding: 8px 8px 8px 18px; }
+
+.result { top: 45%; translate: -50% -50%; flex-direction: column; width: min(400px, 94%); padding: 22px; text-align: center; }
+h2, p { margin: 0; }
+h2 { font-size: 1.6rem; }
+ul { display: flex; flex-wrap: wrap; justify-content: center; gap: 6px; max-height: 6.5rem; margin: 0; padding: 0; overflow: auto; list-style: none; }
+li { margin: 0; padding: 2px 10px; border-radius: 1rem; color: #3a1d0c; background: var(--cream); }
+
+/* The card holds back for a moment, so that the last clash is seen and a stray tap can't hit it. */
+.result { animation: arrive 1s; }
+@keyframes arrive { from, 70% { opacity: 0; pointer-events: none; } }

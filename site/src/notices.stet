@@ -1,0 +1,31 @@
+// The cards that appear over the machine.
+import ./names { name_of }
+import ./play
+import ./session { Session }
+
+pub view Paused() {
+  <div class="notice paused">
+    <strong>"Paused"</strong>
+    <button on.click={play.toggle_pause()}>"Carry on"</button>
+  </div>
+}
+
+pub view Result(session: Session) {
+  <section class="notice result" aria-label="Result">
+    <h2>
+      if session.has_won { "Bravo!" } else { "Down to one marble" }
+    </h2>
+    <p>
+      "You kept {session.most_in_play} marbles going, with "
+      "{session.clashes.with_noun("clash", "clashes")}."
+    </p>
+    if session.patterns.is_empty() {
+      <p>"Let the crossed-out exits go by. The top one is always safe."</p>
+    } else {
+      <ul aria-label="Patterns juggled">
+        for pattern in session.patterns key pattern.digits() { <li>{name_of(pattern)}</li> }
+      </ul>
+    }
+    <button class="primary" on.click={play.start_game()}>"Play again"</button>
+  </section>
+}
