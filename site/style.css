@@ -18,6 +18,11 @@
   --paint: #8f2629;
   --free: #5fe0a6;
   --booked: #ff5d55;
+
+  /* The look's plain buttons and panels take their colors from these. */
+  --secondary: #24484e;
+  --muted: #24484e;
+  --accent: #2c565d;
 }
 
 body {
@@ -40,9 +45,7 @@ body {
 .engraving { fill: #f3c98b; font: bold 12px var(--font-sans); letter-spacing: 3px; text-anchor: middle; }
 
 .page { max-width: 1400px; margin: auto; padding: 0 20px; }
-.page > header { display: flex; align-items: center; gap: 6px; height: 60px; }
 h1, h2, h3 { font-family: var(--font-heading); }
-h1 { margin: 0 auto 0 0; font-size: 1.5rem; }
 
 main {
   display: grid;

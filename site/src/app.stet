@@ -1,37 +1,18 @@
-import icons { Icon }
+import widgets/tooltips
 import ./book { Book }
+import ./commands
 import ./controls { Controls }
+import ./help { Help }
 import ./machine_view { MachinePicture }
 import ./notices { Paused, Result }
 import ./play
-import ./progress
 import ./stage { Stage }
 import ./timeline { Timeline }
-
-var is_book_open = false
-
-fn open_book() {
-  play.wait_for_player()
-  @is_book_open = true
-}
+import ./toolbar { Toolbar }
 
 view Page() {
-  <div class="page">
-    <header>
-      <h1>"Juggling with a Screw"</h1>
-      <button aria-label="Pattern book" on.click={open_book()}>
-        <Icon name={icons.book_open}/>
-        <span class="wide-only">"Pattern book"</span>
-        <span class="badge found-count">"{progress.found.size}"</span>
-      </button>
-      <button
-        class="ghost icon"
-        aria-label={if play.is_paused { "Resume" } else { "Pause" }}
-        on.click={play.toggle_pause()}
-      >
-        <Icon name={if play.is_paused { icons.play } else { icons.pause }}/>
-      </button>
-    </header>
+  <div class="page" on.keydown={commands.hear(event)}>
+    <Toolbar/>
     <main>
       <Workbench/>
       <Stage
@@ -42,7 +23,9 @@ view Page() {
       <Timeline machine={play.session.machine} diary={play.session.diary}/>
       <Controls session={play.session}/>
     </main>
-    if @is_book_open { <Book on.close={@is_book_open = false}/> }
+    if commands.open_sheet == :book { <Book on.close={commands.close_sheet()}/> }
+    if commands.open_sheet == :help { <Help on.close={commands.close_sheet()}/> }
+    <tooltips.Tooltips/>
   </div>
 }
 

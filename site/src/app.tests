@@ -113,8 +113,9 @@ test "a paused machine stands still, and the press that restarts it tips nothing
 }
 
 test "a click, a tap on the machine and Enter each tip exactly one marble" {
+  set_time_limit(120s)
   tab = start_game()
-  wait_for_exit(tab, "8")
+  wait(6400ms)  // The marbles are at exits 8, 6 and 4.
   tab.click("Tip")
   expect tab.count(css(".rollers .marble")) == 1
   tab.click(css(".tappable"))

@@ -34,3 +34,6 @@ dd { margin: 0; font: bold 1.2rem var(--font-heading); font-variant-numeric: tab
 }
 
 .big:active { translate: 0 3px; box-shadow: 0 1px 0 var(--brass-dark); }
+
+kbd { padding: 1px 7px; border: 1px solid #3a1d0c66; color: inherit; background: none; font: 0.75rem var(--font-sans); }
+@media (pointer: coarse) { kbd { display: none; } }

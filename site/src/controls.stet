@@ -2,6 +2,7 @@
 import ./coach { advise }
 import ./names { name_of }
 import ./play
+import ./preferences
 import ./progress
 import ./session { Session, most_marbles }
 
@@ -13,14 +14,14 @@ pub view Controls(session: Session) {
     match session.mode {
       :game => {
         <Figures session={session}/>
-        <div class="buttons"><TipButton is_over={session.is_over()}/></div>
+        <div class="buttons"><PlayButtons is_over={session.is_over()}/></div>
       }
       :lesson(pattern) => {
         <dl class="figures">
           <div><dt>"Learning"</dt><dd>{name_of(pattern)}</dd></div>
           <div><dt>"Exits"</dt><dd>{pattern.digits()}</dd></div>
         </dl>
-        <div class="buttons"><TipButton is_over={false}/><GameButton is_big={false}/></div>
+        <div class="buttons"><PlayButtons is_over={false}/><GameButton is_big={false}/></div>
       }
       :demo(pattern) => {
         <div class="buttons">
@@ -34,9 +35,11 @@ pub view Controls(session: Session) {
 
 view GameButton(is_big: Bool) {
   if play.has_game_waiting {
-    <button class.big={is_big} on.click={play.return_to_game()}>"Back to game"</button>
+    <button class.big={is_big} autofocus={is_big} on.click={play.return_to_game()}>
+      "Back to game"
+    </button>
   } else {
-    <button class.big={is_big} on.click={play.start_game()}>"Play"</button>
+    <button class.big={is_big} autofocus={is_big} on.click={play.start_game()}>"Play"</button>
   }
 }
 
@@ -50,7 +53,12 @@ view Figures(session: Session) {
 
 // A pointer tips as it goes down, since timing matters. A click that no pointer made comes from the
 // keyboard or from a screen reader.
-view TipButton(is_over: Bool) {
+view PlayButtons(is_over: Bool) {
+  if preferences.pace == :by_hand {
+    <button class="big" disabled={is_over} on.click={play.turn_by_hand()}>
+      "Turn"<kbd aria-hidden="true">"→"</kbd>
+    </button>
+  }
   <button
     id="tip"
     class="big"
@@ -59,5 +67,6 @@ view TipButton(is_over: Bool) {
     on.click={if event.click_count == 0 { play.tip() }}
   >
     "Tip"
+    <kbd aria-hidden="true">"Space"</kbd>
   </button>
 }

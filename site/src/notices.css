@@ -18,7 +18,3 @@ h2, p { margin: 0; }
 h2 { font-size: 1.6rem; }
 ul { display: flex; flex-wrap: wrap; justify-content: center; gap: 6px; max-height: 6.5rem; margin: 0; padding: 0; overflow: auto; list-style: none; }
 li { margin: 0; padding: 2px 10px; border-radius: 1rem; color: #3a1d0c; background: var(--cream); }
-
-/* The card holds back for a moment, so that the last clash is seen and a stray tap can't hit it. */
-.result { animation: arrive 1s; }
-@keyframes arrive { from, 70% { opacity: 0; pointer-events: none; } }

@@ -10,7 +10,19 @@ pub view Paused() {
   </div>
 }
 
+// The card holds back for a moment, so that the last beat is seen and a stray tap can't hit it.
 pub view Result(session: Session) {
+  var has_arrived = false
+
+  task arrive {
+    await sleep(800ms)
+    @has_arrived = true
+  }
+
+  if @has_arrived { <ResultCard session={session}/> }
+}
+
+view ResultCard(session: Session) {
   <section class="notice result" aria-label="Result">
     <h2>
       if session.has_won { "Bravo!" } else { "Down to one marble" }

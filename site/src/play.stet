@@ -1,10 +1,10 @@
 // The session that is on the page, and the clock that turns it.
-import ./machine { ticks_per_beat }
+import ./machine { ticks_per_exit }
 import ./pattern { Pattern }
+import ./preferences
 import ./progress
 import ./session { Event, Session }
 
-const beat_ms = 1400.0
 const opening_act = Pattern.parse("534") else panic("the opening act can't be juggled")
 
 pub var session = Session.demo(opening_act)
@@ -16,6 +16,11 @@ pub live has_game_waiting = @game_set_aside is not none
 
 // The latest pattern of this session, if the player had never juggled it before.
 pub var new_find: Pattern? = none
+
+pub live is_by_hand = preferences.pace.waits_for_hand(@session)
+
+// This is what's left of the turn that the player has given the screw.
+var hand_ticks = 0
 
 pub fn start_game() {
   @game_set_aside = none
@@ -40,6 +45,7 @@ fn begin(take next: Session) {
   @session = next
   @is_paused = false
   @new_find = none
+  @hand_ticks = 0
   if @session.takes_presses() { Window.focus("tip") }
 }
 
@@ -53,7 +59,31 @@ pub fn wait_for_player() {
 // While the machine is paused, a press only sets it going again.
 pub fn tip() {
   if not @session.takes_presses() { return }
-  if @is_paused { @is_paused = false } else { react(@session.press()) }
+  if @is_paused {
+    @is_paused = false
+    return
+  }
+
+  finish_hand_turn()
+  react(@session.press())
+}
+
+// Lifts the marbles to the next exit.
+pub fn turn_by_hand() {
+  finish_hand_turn()
+  if not @is_by_hand { return }
+  @is_paused = false
+  @hand_ticks = ticks_per_exit - @session.machine.tick % ticks_per_exit
+}
+
+// A quick player needn't wait for the screw to stop before the next move.
+fn finish_hand_turn() {
+  while @hand_ticks > 0 { tick() }
+}
+
+fn tick() {
+  @hand_ticks = max(@hand_ticks - 1, 0)
+  react(@session.advance())
 }
 
 fn react(events: [Event]) {
@@ -74,10 +104,10 @@ task turn_screw {
     now = await Window.next_frame()
 
     // A hidden tab gets no frames, so a long gap counts as a short one.
-    ticks_owed += min(now - last_frame, 100.0) / beat_ms * F64(ticks_per_beat)
+    ticks_owed += min(now - last_frame, 100.0) * preferences.pace.ticks_per_ms(@session)
     last_frame = now
     while ticks_owed >= 1.0 {
-      react(@session.advance())
+      if @hand_ticks > 0 or not @is_by_hand { tick() }
       ticks_owed -= 1.0
     }
   }

@@ -1,0 +1,44 @@
+// The things that have a key, and the dialogs that some of them open.
+import widgets/shortcuts { Command }
+import ./play
+
+pub type Action = tip | turn | pause | new_game | book | help
+pub type Sheet = book | help
+
+pub var open_sheet: Sheet? = none
+var listener = shortcuts.Listener()
+
+pub const all: List<Command<Action>> = [
+  Command { id: :tip, label: "Tip the highest marble", keys: "space" },
+  Command { id: :turn, label: "Turn the screw, when the pace is By hand", keys: "right" },
+  Command { id: :pause, label: "Pause", keys: "p" },
+  Command { id: :new_game, label: "Start a new game", keys: "n" },
+  Command { id: :book, label: "Open the pattern book", keys: "b" },
+  Command { id: :help, label: "How to play", keys: "?" },
+]
+
+// While there's nothing to tip, Space is left to press whichever button has the focus.
+live available = all.filter(command => command.id != :tip or play.session.takes_presses())
+
+pub fn hear(key: KeyEvent) {
+  action = @listener.press(key, @available) else return
+  if action == :turn or not key.repeat { run(action) }
+}
+
+pub fn run(action: Action) {
+  match action {
+    :tip => play.tip()
+    :turn => play.turn_by_hand()
+    :pause => play.toggle_pause()
+    :new_game => play.start_game()
+    :book => open(:book)
+    :help => open(:help)
+  }
+}
+
+fn open(sheet: Sheet) {
+  play.wait_for_player()
+  @open_sheet = sheet
+}
+
+pub fn close_sheet() { @open_sheet = none }

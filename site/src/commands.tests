@@ -1,0 +1,102 @@
+import test_tabs { BrowserTab, css, wait }
+import ./playing { advice, figures, open_page, start_game, tip_at, wait_for_exit }
+
+with test_tabs
+
+fn rolling(tab: BrowserTab) -> Int { tab.count(css(".rollers .marble")) }
+
+fn press_all(tab: BrowserTab, keys: Str) {
+  for key in keys.words() { tab.press(key) }
+}
+
+test "Space starts the game, and then tips one marble however long it's held" {
+  tab = open_page()
+  tab.press("space")
+  wait_for_exit(tab, "6")
+  tab.key_down("space")
+  tab.key_repeat("space")
+  tab.key_up("space")
+  expect rolling(tab) == 1
+}
+
+test "Space still tips after another button has been clicked, and doesn't press that button" {
+  tab = start_game()
+  tab.click("New game")
+  tab.click("Pause")
+  tab.click("Resume")
+  wait_for_exit(tab, "3")
+  tab.press("space")
+  expect rolling(tab) == 1 and not tab.is_visible("Paused")
+}
+
+test "the help pauses the game, and keys don't reach the machine behind it" {
+  tab = start_game()
+  wait_for_exit(tab, "3")
+  press_all(tab, "? n p")
+  wait(5s)
+  expect tab.is_visible("Tip the highest marble")
+  tab.press("escape")
+  expect tab.is_visible("Paused") and tab.texts(css(".exit.current text")) == ["3"]
+}
+
+test "each pace has its own length of beat, and is remembered" {
+  for (pace, beats) in [("Gentle", 5), ("Steady", 7), ("Brisk", 11)] {
+    tab = open_page()
+    tab.click(pace)
+    tab.reload()
+    tab.click("Play")
+    wait(10_800ms)
+    expect tab.count(css(".timeline .digit")) == beats
+    tab.close()
+  }
+}
+
+test "by hand, the screw waits, and rises one exit for each turn" {
+  tab = start_game()
+  tab.click("By hand")
+  wait(5s)
+  expect figures(tab).first() == "0 of 9"
+  for _ in 0..5 { tab.click("Turn") }
+  wait(5s)
+  expect tab.texts(css(".exit.current text")) == ["4"]
+}
+
+test "by hand, quick presses wait for no animation" {
+  tab = start_game()
+  tab.click("By hand")
+  press_all(tab, "right right right right right space space right right right space")
+  expect tab.texts(css(".timeline .digit")) == ["4", "2", "3", "·"]
+}
+
+test "by hand, a lesson starts again by itself after a slip" {
+  tab = open_page()
+  tab.click("By hand")
+  tab.click("Learn this one")
+  press_all(tab, "right right right space")
+  expect advice(tab).starts_with("Too early.")
+  wait(10s)
+  expect tab.count(css(".hopper .marble")) == 4 and advice(tab).starts_with("Tip each marble")
+}
+
+test "a whole game can be won" {
+  set_time_limit(120s)
+  tab = start_game()
+  tab.click("By hand")
+  for marbles in 3..=9 {
+    // A run needs 2n + 4 lamps, so the number of lamps tells when to move up an exit.
+    while tab.count(css(".lamp")) == 2 * marbles + 4 and tab.is_enabled("Tip") {
+      tab.press("right")
+      wait(300ms)
+      if tab.texts(css(".exit.current text")) == ["{marbles}"] { tab.press("space") }
+    }
+  }
+
+  expect figures(tab) == ["9 of 9", "22 of 22", "9"] and tab.texts(css(".found-count")) == ["7"]
+  expect advice(tab) == "All nine marbles are in play, and there's no room for more."
+  wait(1s)
+  expect tab.is_visible("You kept 9 marbles going, with 0 clashes.")
+  expect tab.texts(css(".result li")) == [
+    "The Cascade", "The Fountain", "Five Cascade", "Six Fountain", "Seven Cascade",
+    "Eight Fountain", "Full House",
+  ]
+}
