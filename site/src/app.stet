@@ -6,9 +6,12 @@ import ./help { Help }
 import ./machine_view { MachinePicture }
 import ./notices { Paused, Result }
 import ./play
+import ./speaker { Speaker, WebAudio }
 import ./stage { Stage }
 import ./timeline { Timeline }
 import ./toolbar { Toolbar }
+
+with Speaker = WebAudio {}
 
 view Page() {
   <div class="page" on.keydown={commands.hear(event)}>

@@ -1,7 +1,7 @@
 import test_tabs { BrowserTab, css, wait }
-import ./playing { advice, figures, open_page, start_game, tip_at, wait_for_exit }
+import ./playing { Ear, advice, figures, open_page, start_game, tip_at, wait_for_exit }
 
-with test_tabs
+with test_tabs, Speaker = Ear {}
 
 test "the exit beside the highest marble lights up, and a press sends the marble down its ramp" {
   tab = start_game()

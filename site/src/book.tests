@@ -1,7 +1,8 @@
 import test_tabs { BrowserTab, css, wait }
-import ./playing { advice, figures, open_page, start_game, tip_at, wait_for_exit }
+import ./playing { Ear, advice, figures, open_page, start_game, tip_at, wait_for_exit }
+import ./speaker { Speaker }
 
-with test_tabs
+with test_tabs, Speaker = Ear {}
 
 fn juggled(tab: BrowserTab) -> List<Text> {
   tab.click("Pattern book")

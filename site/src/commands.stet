@@ -1,8 +1,9 @@
 // The things that have a key, and the dialogs that some of them open.
 import widgets/shortcuts { Command }
 import ./play
+import ./preferences
 
-pub type Action = tip | turn | pause | new_game | book | help
+pub type Action = tip | turn | pause | new_game | sound | book | help
 pub type Sheet = book | help
 
 pub var open_sheet: Sheet? = none
@@ -13,6 +14,7 @@ pub const all: List<Command<Action>> = [
   Command { id: :turn, label: "Turn the screw, when the pace is By hand", keys: "right" },
   Command { id: :pause, label: "Pause", keys: "p" },
   Command { id: :new_game, label: "Start a new game", keys: "n" },
+  Command { id: :sound, label: "Turn the sound on or off", keys: "m" },
   Command { id: :book, label: "Open the pattern book", keys: "b" },
   Command { id: :help, label: "How to play", keys: "?" },
 ]
@@ -31,6 +33,7 @@ pub fn run(action: Action) {
     :turn => play.turn_by_hand()
     :pause => play.toggle_pause()
     :new_game => play.start_game()
+    :sound => preferences.toggle_sound()
     :book => open(:book)
     :help => open(:help)
   }

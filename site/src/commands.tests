@@ -1,7 +1,8 @@
 import test_tabs { BrowserTab, css, wait }
-import ./playing { advice, figures, open_page, start_game, tip_at, wait_for_exit }
+import ./playing { Ear, advice, figures, open_page, start_game, tip_at, wait_for_exit }
+import ./speaker { Speaker }
 
-with test_tabs
+with test_tabs, Speaker = Ear {}
 
 fn rolling(tab: BrowserTab) -> Int { tab.count(css(".rollers .marble")) }
 
@@ -99,4 +100,20 @@ test "a whole game can be won" {
     "The Cascade", "The Fountain", "Five Cascade", "Six Fountain", "Seven Cascade",
     "Eight Fountain", "Full House",
   ]
+}
+
+test "each exit chimes its own note, until the page is muted" {
+  tab = open_page()
+  wait(5s)
+  tab.click("Play")
+  tip_at(tab, "423")
+  expect Speaker.chimes == [329.6, 261.6, 293.7]
+
+  tab.press("m")
+  tab.reload()
+  tab.click("Play")
+  tip_at(tab, "3")
+  tab.click("Unmute")
+  tip_at(tab, "4")
+  expect Speaker.chimes[3..] == [329.6]
 }

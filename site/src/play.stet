@@ -4,6 +4,8 @@ import ./pattern { Pattern }
 import ./preferences
 import ./progress
 import ./session { Event, Session }
+import ./speaker { Speaker }
+import ./tune { notes_for }
 
 const opening_act = Pattern.parse("534") else panic("the opening act can't be juggled")
 
@@ -42,6 +44,7 @@ fn step_aside_for(take next: Session) {
 }
 
 fn begin(take next: Session) {
+  Speaker.wake()
   @session = next
   @is_paused = false
   @new_find = none
@@ -88,6 +91,10 @@ fn tick() {
 
 fn react(events: [Event]) {
   for event in events {
+    if preferences.is_sound_on {
+      for note in notes_for(event) { Speaker.play(note) }
+    }
+
     match event {
       :credited(pattern) => @new_find = if progress.add_pattern(pattern) { pattern } else { none }
       :beat(_) => progress.note_marbles(@session.most_in_play)

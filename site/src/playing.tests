@@ -1,5 +1,18 @@
 // Helpers for the page tests.
 import test_tabs { BrowserTab, css, open_tab, wait }
+import ./speaker { Speaker }
+import ./tune { Note }
+
+// Stands in for the speaker, and remembers the pitch of each chime.
+pub data Ear { is_awake: Bool = false, chimes: List<F64> = [] }
+
+pub Ear is Speaker {
+  fn wake(edit self) { @is_awake = true }
+
+  fn play(edit self, note: Note) {
+    if @is_awake and note.voice == :chime { @chimes.push(note.hertz) }
+  }
+}
 
 // Every frame has to be drawn, so a low frame rate keeps the tests quick.
 pub fn open_page() -> BrowserTab {

@@ -27,6 +27,12 @@ pub view Toolbar() {
       <Tool label="New game" on.press={commands.run(:new_game)}>
         <Icon name={icons.rotate_ccw}/>
       </Tool>
+      <Tool
+        label={if preferences.is_sound_on { "Mute" } else { "Unmute" }}
+        on.press={commands.run(:sound)}
+      >
+        <Icon name={if preferences.is_sound_on { icons.volume_2 } else { icons.volume_x }}/>
+      </Tool>
       <Tool label="How to play" on.press={commands.run(:help)}><Icon name={icons.info}/></Tool>
     </div>
   </header>
