@@ -64,5 +64,31 @@ main {
 .controls { grid-area: controls; }
 
 dialog { color: var(--cream); background: var(--panel); border: 2px solid var(--brass-dark); }
-dialog > header { display: flex; align-items: start; justify-content: space-between; }
+dialog > header { display: flex; flex-wrap: nowrap; align-items: start; justify-content: space-between; }
 dialog hgroup p { color: var(--faint); }
+
+/* On a phone that is held sideways, the machine stays whole and in view while the rest scrolls. */
+@media (max-height: 600px) and (min-width: 761px) {
+  main {
+    grid-template-areas: "machine stage" "machine controls" "machine timeline";
+    grid-template-rows: max(130px, 100dvh - 260px) auto auto;
+    height: auto;
+  }
+
+  .workbench { position: sticky; top: 0; height: calc(100dvh - 64px); }
+}
+
+@media (max-width: 760px) {
+  .page { max-width: 560px; padding: 0 10px; }
+
+  main {
+    grid-template:
+      "machine machine" auto
+      "stage advice" 156px
+      "timeline timeline" auto
+      "figures figures" auto
+      "buttons buttons" auto / minmax(0, 1fr) minmax(0, 1fr);
+    gap: 4px 8px;
+    height: auto;
+  }
+}

@@ -136,3 +136,20 @@ test "the game pauses when its tab is left" {
   tab.show()
   expect tab.is_visible("Paused")
 }
+
+test "the page fits a small phone and a laptop, with the machine and its button both in view" {
+  set_time_limit(120s)
+  tab = start_game()
+  for (width, height) in [(320, 640), (390, 720), (800, 600), (1280, 720)] {
+    tab.resize(width, height)
+    machine = tab.bounding_box(css(".machine"))
+    button = tab.bounding_box("Tip")
+    expect not tab.overflows_horizontally(css("html")) and not machine.overlaps(button)
+    expect max(machine.y + machine.height, button.y + button.height) <= F64(height)
+  }
+}
+
+test "random use never breaks the page" {
+  set_time_limit(120s)
+  open_page().run_random_steps(60)
+}

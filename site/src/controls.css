@@ -26,6 +26,7 @@ dd { margin: 0; font: bold 1.2rem var(--font-heading); font-variant-numeric: tab
 
 .big {
   flex: 1;
+  padding-inline: 8px;
   border: 0;
   color: #3a1d0c;
   background: linear-gradient(#ffdf8e, #e3a63c);
@@ -36,4 +37,12 @@ dd { margin: 0; font: bold 1.2rem var(--font-heading); font-variant-numeric: tab
 .big:active { translate: 0 3px; box-shadow: 0 1px 0 var(--brass-dark); }
 
 kbd { padding: 1px 7px; border: 1px solid #3a1d0c66; color: inherit; background: none; font: 0.75rem var(--font-sans); }
-@media (pointer: coarse) { kbd { display: none; } }
+@media (pointer: coarse), (max-width: 1200px) { kbd { display: none; } }
+
+@media (max-width: 760px) {
+  .controls { display: contents; }
+  .advice { grid-area: advice; padding: 6px 10px; font-size: 0.9rem; }
+  .figures { grid-area: figures; }
+  dd { font-size: 1rem; }
+  .buttons { grid-area: buttons; position: sticky; bottom: 0; padding: 4px 0 10px; }
+}

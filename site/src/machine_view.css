@@ -23,3 +23,8 @@
 .lamp.lit { fill: #ffe27a; stroke: #fff6cf; }
 
 .sparks { fill: none; stroke: #ffd27a; stroke-width: 26; stroke-dasharray: 0.5 3.5; }
+
+@media (max-width: 760px) {
+  .exit > * { scale: 1.25; }
+  .cue circle { r: 34px; }
+}

@@ -67,3 +67,13 @@ figcaption {
 .moustache { fill: none; stroke: #3a1d0c; stroke-width: 2.6; }
 .hat { fill: #2f7f8c; }
 .hatband { stroke: var(--brass); stroke-width: 3; stroke-linecap: butt; }
+
+@media (max-width: 760px) {
+  figcaption { min-height: 30px; font-size: 0.8rem; line-height: 1.1; }
+  .waiting { font-size: 0.75rem; }
+  .digits { letter-spacing: normal; }
+  .rosette { top: 4px; right: 4px; font-size: 0.65rem; }
+
+  /* The wings are cropped, so that the juggler can be bigger. */
+  svg { width: 150%; max-width: none; margin-left: -25%; }
+}
