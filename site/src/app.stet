@@ -36,7 +36,7 @@ view Page() {
 view Workbench() {
   <div class="workbench">
     <div class="tappable" on.pointerdown={if event.button == 0 { play.tip() }}>
-      <MachinePicture session={play.session}/>
+      <MachinePicture session={play.session} starred={play.advice.exit}/>
     </div>
     if play.session.is_over() {
       <Result session={play.session}/>

@@ -19,6 +19,13 @@ test "an exit that would clash is crossed out" {
   expect tab.texts(css(".exit.booked text")) == ["3"]
 }
 
+test "the coach's star is taken off an exit that would clash" {
+  tab = start_game()
+  expect tab.attribute(css(".cue"), "data-exit") == "3"
+  tip_at(tab, "4")
+  expect tab.count(css(".cue")) == 0
+}
+
 test "the timeline shows each trip's number, the beats that are taken, and where a press would go" {
   tab = start_game()
   tip_at(tab, "55")
@@ -80,6 +87,7 @@ test "following the coach lights the lamps, and brings in a fourth marble" {
   tip_at(tab, "333333")
   expect advice(tab) == "A new marble is waiting for an empty beat. Move up to exit 4 to make one."
   expect tab.count(css(".hopper .marble")) == 1 and figures(tab) == ["3 of 9", "0 of 12", "3"]
+  expect tab.attribute(css(".cue"), "data-exit") == "4"
 
   tip_at(tab, "44444444")
   expect figures(tab) == ["4 of 9", "5 of 12", "4"]

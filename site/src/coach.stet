@@ -1,17 +1,22 @@
 // The one piece of advice that matters most at this moment.
-import ./machine { top_exit }
+import ./machine { Exit, top_exit }
 import ./names { name_of }
 import ./pattern { Pattern }
 import ./session { Session, first_marbles, most_marbles }
 
 pub type Tone = plain | good | bad
 
-pub data Advice { text: Text, tone: Tone = :plain }
+// If the advice is to use a certain exit, that one gets a star.
+pub data Advice { text: Text, tone: Tone = :plain, exit: Exit? = none }
 
 // A clash is talked about for this many beats.
 const beats_of_regret = 3
 
-pub fn advise(session: Session) -> Advice {
+pub fn advise(session: Session, is_by_hand: Bool) -> Advice {
+  if is_by_hand and session.machine.tick == 0 {
+    return plain("The screw is waiting for you. Each turn lifts the marbles by one exit.")
+  }
+
   match session.mode {
     :game => advise_player(session)
     :lesson(pattern) => advise_pupil(session, pattern)
@@ -40,11 +45,15 @@ fn advise_player(session: Session) -> Advice {
   }
 
   if marbles == first_marbles and session.patterns.is_empty() {
-    return plain("Tip each marble as it reaches exit 3. That's one press on every beat.")
+    return Advice {
+      text: "Tip each marble as it reaches exit 3. That's one press on every beat.",
+      exit: 3,
+    }
   }
 
   if not machine.hopper.is_empty() {
-    return good("A new marble is waiting for an empty beat. Move up to exit {marbles} to make one.")
+    text = "A new marble is waiting for an empty beat. Move up to exit {marbles} to make one."
+    return Advice { text, tone: :good, exit: Exit.of(marbles) }
   }
 
   if marbles == most_marbles { return plain("That's all nine! Light every lamp to finish.") }
@@ -57,14 +66,18 @@ fn advise_pupil(session: Session, pattern: Pattern) -> Advice {
     return bad("Too {timing}. That marble wanted exit {slip.wanted}. Here it comes again.")
   }
 
-  if session.lamps == session.lamp_count() { return good("You've got it: {name_of(pattern)}!") }
+  exit = if session.cue() is some(cue) { Exit.of(cue) } else { none }
+  if session.lamps == session.lamp_count() {
+    return Advice { text: "You've got it: {name_of(pattern)}!", tone: :good, exit }
+  }
+
   hint = if needs_quick_presses(pattern) {
     " Some marbles leave together, so press quickly."
   } else {
     ""
   }
 
-  plain("Tip each marble at the starred exit until every lamp is lit.{hint}")
+  Advice { text: "Tip each marble at the starred exit until every lamp is lit.{hint}", exit }
 }
 
 fn has_just_clashed(session: Session) -> Bool {

@@ -56,7 +56,7 @@ test "by hand, the screw waits, and rises one exit for each turn" {
   tab = start_game()
   tab.click("By hand")
   wait(5s)
-  expect figures(tab).first() == "0 of 9"
+  expect figures(tab).first() == "0 of 9" and advice(tab).starts_with("The screw is waiting")
   for _ in 0..5 { tab.click("Turn") }
   wait(5s)
   expect tab.texts(css(".exit.current text")) == ["4"]
@@ -76,7 +76,7 @@ test "by hand, a lesson starts again by itself after a slip" {
   press_all(tab, "right right right space")
   expect advice(tab).starts_with("Too early.")
   wait(10s)
-  expect tab.count(css(".hopper .marble")) == 4 and advice(tab).starts_with("Tip each marble")
+  expect tab.count(css(".hopper .marble")) == 4 and advice(tab).starts_with("The screw is waiting")
 }
 
 test "a whole game can be won" {

@@ -1,5 +1,4 @@
 // The panel under the stage, with the coach's advice, the figures and the big button.
-import ./coach { advise }
 import ./names { name_of }
 import ./play
 import ./preferences
@@ -7,10 +6,8 @@ import ./progress
 import ./session { Session, most_marbles }
 
 pub view Controls(session: Session) {
-  live advice = advise(session)
-
   <section class="controls" aria-label="Controls">
-    <p class="advice tone-{@advice.tone.name}" role="status">{@advice.text}</p>
+    <p class="advice tone-{play.advice.tone.name}" role="status">{play.advice.text}</p>
     match session.mode {
       :game => {
         <Figures session={session}/>

@@ -73,6 +73,11 @@ pub fn Machine.colors(self) -> List<Int> {
 
 pub fn Machine.is_booked(self, beat: Int) -> Bool { @rollers.any(roller => roller.due() == beat) }
 
+// Whether an exit would bring the highest marble back on a beat that is already taken.
+pub fn Machine.would_clash(self, exit: Exit) -> Bool {
+  @riders.first() is some(highest) and @is_booked(highest.entered + exit)
+}
+
 // Whether two marbles are on their way to the same beat.
 pub fn Machine.is_clash_coming(self) -> Bool {
   @rollers.any(roller => @rollers.count(other => other.due() == roller.due()) > 1)
@@ -92,7 +97,7 @@ pub fn Machine.load(edit self) {
 // The trip that a press would start now. It's none if no marble is beside an exit.
 pub fn Machine.aim(self) -> Roller? {
   // A player who waits always gets a safe choice.
-  claim if result is some(aim) and aim.exit == top_exit { not @is_booked(aim.due()) }
+  claim if result is some(aim) and aim.exit == top_exit { not @would_clash(top_exit) }
 
   highest = try @riders.first()
   exit = try Exit.of(exit_beside(highest, @tick))
@@ -119,8 +124,8 @@ pub fn Machine.tip(edit self) -> Roller? {
     none => identical(self, old self)
   }
 
-  // A press that goes to a free beat never sets up a clash.
-  claim if result is some(tipped) and not (old self).is_booked(tipped.due()) {
+  // A press never sets up a clash without a warning.
+  claim if result is some(tipped) and not (old self).would_clash(tipped.exit) {
     (old self).is_clash_coming() or not @is_clash_coming()
   }
 

@@ -8,7 +8,7 @@ import ./session { Session }
 
 const marble_radius = 15.0
 
-pub view MachinePicture(session: Session) {
+pub view MachinePicture(session: Session, starred: Exit?) {
   <svg class="machine" viewBox="-410 0 820 696" role="img" aria-label="The marble machine">
     <defs><Glass/><Brass/></defs>
     <Ramps/>
@@ -20,7 +20,7 @@ pub view MachinePicture(session: Session) {
     <Intake tick={session.machine.tick}/>
     <Marbles machine={session.machine} may_feed={session.may_feed_next()}/>
     for exit in exits { <ExitSign exit={exit} machine={session.machine}/> }
-    if session.mode is :lesson(_) and session.cue() is some(cue) and Exit.of(cue) is some(exit) {
+    if starred is some(exit) and not session.machine.would_clash(exit) {
       <Star exit={exit}/>
     }
     <Clashes machine={session.machine} diary={session.diary}/>
@@ -30,7 +30,11 @@ pub view MachinePicture(session: Session) {
 // Lights up the ramp that a press would send the highest marble down.
 view Route(machine: Machine) {
   if machine.aim() is some(aim) {
-    <path class="route" class.booked={machine.is_booked(aim.due())} d={layout.ramp_path(aim.exit)}/>
+    <path
+      class="route"
+      class.booked={machine.would_clash(aim.exit)}
+      d={layout.ramp_path(aim.exit)}
+    />
   }
 }
 
@@ -39,9 +43,7 @@ view Route(machine: Machine) {
 view ExitSign(exit: Exit, machine: Machine) {
   live is_current = machine.aim()?.exit == exit
   live is_passed = machine.aim() is some(aim) and aim.exit > exit
-  live is_booked = not @is_passed
-    and machine.riders.first() is some(highest)
-    and machine.is_booked(highest.entered + exit)
+  live is_booked = not @is_passed and machine.would_clash(exit)
 
   <g
     class="exit"
@@ -56,7 +58,7 @@ view ExitSign(exit: Exit, machine: Machine) {
   </g>
 }
 
-// A lesson's cue, over the exit that the highest marble should take.
+// The coach's cue, over the exit that the highest marble should take.
 view Star(exit: Exit) {
   <g class="cue" data-exit="{exit}" transform="translate({layout.on_chute(exit, 60.0).svg()})">
     <circle r="28"/>
@@ -78,6 +80,7 @@ view Intake(tick: Int) {
     r={44.0 - 18.0 * @pulse}
     opacity={@pulse * 0.5}
   />
+  <text class="engraving" x="76" y="579" transform="rotate(-4 76 575)">"‹INTAKE"</text>
   <circle class="intake" cx={intake.x} cy={intake.y} r="22"/>
 }
 

@@ -1,4 +1,5 @@
 // The session that is on the page, and the clock that turns it.
+import ./coach { advise }
 import ./machine { ticks_per_exit }
 import ./pattern { Pattern }
 import ./preferences
@@ -20,6 +21,7 @@ pub live has_game_waiting = @game_set_aside is not none
 pub var new_find: Pattern? = none
 
 pub live is_by_hand = preferences.pace.waits_for_hand(@session)
+pub live advice = advise(@session, @is_by_hand)
 
 // This is what's left of the turn that the player has given the screw.
 var hand_ticks = 0

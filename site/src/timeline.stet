@@ -23,7 +23,7 @@ pub view Timeline(machine: Machine, diary: Diary) {
         <ComingBeat beat={beat} marbles={machine.rollers.filter(roller => roller.due() == beat)}/>
       }
       if machine.aim() is some(aim) {
-        <g class="aim" class.booked={machine.is_booked(aim.due())}>
+        <g class="aim" class.booked={machine.would_clash(aim.exit)}>
           <path d={arc(aim)}/>
           <circle cx={x_of(aim.due())} cy={baseline} r="12.5"/>
         </g>
