@@ -20,9 +20,9 @@
   --booked: #ff5d55;
 
   /* The look's plain buttons and panels take their colors from these. */
-  --secondary: #24484e;
-  --muted: #24484e;
-  --accent: #2c565d;
+  --secondary: light-dark(#eef6f6, #24484e);
+  --muted: light-dark(#eef6f6, #24484e);
+  --accent: light-dark(#e8f2f3, #2c565d);
 }
 
 body {

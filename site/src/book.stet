@@ -8,6 +8,7 @@ import ./progress
 import ./session { most_marbles }
 
 live inventions = progress.found.keys().filter(pattern => not classics.has(pattern))
+live listed = classics + @inventions
 
 pub view Book(on.close) {
   live classics_found = classics.count(pattern => progress.found.has(pattern))
@@ -26,7 +27,7 @@ pub view Book(on.close) {
       </button>
     </header>
     for marbles in 1..=most_marbles {
-      patterns = (classics + @inventions).filter(pattern => pattern.marbles() == marbles)
+      patterns = @listed.filter(pattern => pattern.marbles() == marbles)
       if patterns.is_empty() { continue }
       <h3>{marbles.with_noun("marble", "marbles")}</h3>
       <ul>

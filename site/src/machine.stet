@@ -96,8 +96,13 @@ pub fn Machine.load(edit self) {
 
 // The trip that a press would start now. It's none if no marble is beside an exit.
 pub fn Machine.aim(self) -> Roller? {
-  // A player who waits always gets a safe choice.
-  claim if result is some(aim) and aim.exit == top_exit { not @would_clash(top_exit) }
+  spec climbed = if @riders.is_empty() { 0 } else { @tick - @riders[0].entered * ticks_per_beat }
+  claim (result is none) == (climbed < ticks_per_exit / 2)
+
+  // The marble is within half a step of being level with the exit.
+  claim if result is some(aim) {
+    (climbed - (aim.exit - 1) * ticks_per_exit).abs() <= ticks_per_exit / 2
+  }
 
   highest = try @riders.first()
   exit = try Exit.of(exit_beside(highest, @tick))
@@ -128,6 +133,9 @@ pub fn Machine.tip(edit self) -> Roller? {
   claim if result is some(tipped) and not (old self).would_clash(tipped.exit) {
     (old self).is_clash_coming() or not @is_clash_coming()
   }
+
+  // Nor is a warning ever false.
+  claim if result is some(tipped) and (old self).would_clash(tipped.exit) { @is_clash_coming() }
 
   tipped = try @aim()
   _ = @riders.remove(0)
@@ -181,6 +189,9 @@ pub fn Machine.advance(edit self, may_feed: Bool) -> Intake? {
   @riders.push(Rider { color: @hopper.remove(0), entered: beat })
   :fed
 }
+
+// A player who waits always gets a safe choice.
+pub proof fn top_exit_is_safe(machine: Machine) { claim not machine.would_clash(top_exit) }
 
 fn spilled(rider: Rider, tick: Int) -> Roller {
   Roller {

@@ -119,7 +119,18 @@ spec fn is_highest_rotation(trips: [Trip], round: [Trip]) -> Bool {
 }
 
 // A pattern counts as the same wherever it starts.
-pub proof fn same_wherever_it_starts(round: [Trip], start: Int, first: [Trip], second: [Trip]) {
+pub proof fn same_wherever_it_starts(round: [Trip], start: Int) {
+  require 0 <= start < round.size
+  claim if Pattern.of(round) is some(first) and Pattern.of(rotated(round, start)) is some(second) {
+    first == second
+  }
+
+  if Pattern.of(round) is some(first) and Pattern.of(rotated(round, start)) is some(second) {
+    one_highest_rotation(round, start, first.trips, second.trips)
+  }
+}
+
+proof fn one_highest_rotation(round: [Trip], start: Int, first: [Trip], second: [Trip]) {
   require 0 <= start < round.size
   require is_highest_rotation(first, round)
   require is_highest_rotation(second, started_at(round, start))
