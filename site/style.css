@@ -20,9 +20,10 @@
   --booked: #ff5d55;
 
   /* The look's plain buttons and panels take their colors from these. */
-  --secondary: light-dark(#eef6f6, #24484e);
-  --muted: light-dark(#eef6f6, #24484e);
-  --accent: light-dark(#e8f2f3, #2c565d);
+  --secondary: light-dark(#eef6f6, #1b3b41);
+  --muted: light-dark(#eef6f6, #1b3b41);
+  --accent: light-dark(#e8f2f3, #1e4046);
+  --muted-foreground: light-dark(#3c5558, #c3d6d6);
 }
 
 body {

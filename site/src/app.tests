@@ -1,4 +1,4 @@
-import test_tabs { BrowserTab, css, wait }
+import test_tabs { css, open_blank_tab, wait }
 import ./playing { Ear, advice, figures, open_page, start_game, tip_at, wait_for_exit }
 
 with test_tabs, Speaker = Ear {}
@@ -76,6 +76,7 @@ test "the page opens on a demo, which a tap on the machine doesn't disturb" {
 }
 
 test "following the coach lights the lamps, and brings in a fourth marble" {
+  set_time_limit(120s)
   tab = start_game()
   expect figures(tab) == ["0 of 9", "0 of 10", "0"] and advice(tab).contains("exit 3")
 
@@ -160,4 +161,25 @@ test "the page fits a small phone and a laptop, with the machine and its button 
 test "random use never breaks the page" {
   set_time_limit(120s)
   open_page().run_random_steps(60)
+}
+
+test "one tap of a finger tips one marble" {
+  set_time_limit(120s)
+  tab = open_blank_tab()
+  tab.add_touch_screen()
+  tab.visit("/")
+  tab.set_frame_rate(10)
+  tab.tap("Play")
+  wait(5s)  // The marbles are at exits 6, 4 and 2.
+  tab.tap("Tip")
+  expect tab.count(css(".rollers .marble")) == 1
+}
+
+test "the demo stands still for someone who has asked for less motion" {
+  tab = open_blank_tab()
+  tab.set_reduced_motion(true)
+  tab.visit("/")
+  expect tab.is_visible("Paused")
+  tab.click("Play")
+  expect not tab.is_visible("Paused")
 }

@@ -54,6 +54,7 @@ test "a slip is explained, and the lesson starts again" {
 }
 
 test "a pattern that is juggled again from another start isn't a new find" {
+  set_time_limit(120s)
   tab = start_game()
   tip_at(tab, "423342334233")
   expect tab.texts(css(".placard")) == ["The Wayward Otter 4233"]

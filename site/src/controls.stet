@@ -36,7 +36,9 @@ view GameButton(is_big: Bool) {
       "Back to game"
     </button>
   } else {
-    <button class.big={is_big} autofocus={is_big} on.click={play.start_game()}>"Play"</button>
+    <button class.big={is_big} autofocus={is_big} on.click={play.start_game()}>
+      if is_big { "Play" } else { "Play a game" }
+    </button>
   }
 }
 

@@ -22,7 +22,7 @@
 .lamp { fill: #3d1115; stroke: var(--brass-dark); stroke-width: 1.5; transition: fill 0.2s; }
 .lamp.lit { fill: #ffe27a; stroke: #fff6cf; }
 
-.sparks { fill: none; stroke: #ffd27a; stroke-width: 26; stroke-dasharray: 0.5 3.5; }
+.sparks { fill: none; stroke: #ffd27a; stroke-width: 4; stroke-linecap: round; }
 
 @media (max-width: 760px) {
   .exit > * { scale: 1.25; }

@@ -116,17 +116,19 @@ view Clashes(machine: Machine, diary: Diary) {
     :clashed(marble) = line.fate else continue
     age = F64(machine.tick - marble.due() * ticks_per_beat) / F64(ticks_per_beat)
     if age >= 1.0 { continue }
-    <circle
-      class="sparks"
-      cy={intake.y}
-      r={24.0 + 70.0 * age.sqrt()}
-      opacity={1.0 - age}
-      pathLength="48"
-    />
+    <Sparks age={age}/>
     if not machine.colors().has(marble.color) {
       <Marble color={marble.color} at={layout.bounce_position(marble, age)} radius={marble_radius}/>
     }
   }
+}
+
+view Sparks(age: F64) {
+  <g class="sparks" transform="translate({intake.svg()})" opacity={1.0 - age}>
+    for degrees in 0..360 by 30 {
+      <path transform="rotate({degrees})" d="M{14.0 + 70.0 * age.sqrt()} 0 h24"/>
+    }
+  </g>
 }
 
 view Lamps(lit: Int, count: Int) {

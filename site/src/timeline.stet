@@ -72,6 +72,6 @@ fn x_of(beat: Int) -> F64 { F64(beat) * beat_width }
 
 fn arc(trip: Roller) -> Text {
   middle = (x_of(trip.entered) + x_of(trip.due())) / 2.0
-  pull = baseline - 18.0 - 13.0 * F64(trip.exit)
+  pull = baseline - 18.0 - 11.0 * F64(trip.exit)
   "M{x_of(trip.entered)} {baseline} Q{middle} {pull} {x_of(trip.due())} {baseline}"
 }
