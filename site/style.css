@@ -24,6 +24,7 @@
   --muted: light-dark(#eef6f6, #1b3b41);
   --accent: light-dark(#e8f2f3, #1e4046);
   --muted-foreground: light-dark(#3c5558, #c3d6d6);
+  --input: light-dark(#5c7578, #8aa5a8);
 }
 
 body {
