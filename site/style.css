@@ -18,13 +18,6 @@
   --paint: #8f2629;
   --free: #5fe0a6;
   --booked: #ff5d55;
-
-  /* The look's plain buttons and panels take their colors from these. */
-  --secondary: light-dark(#eef6f6, #1b3b41);
-  --muted: light-dark(#eef6f6, #1b3b41);
-  --accent: light-dark(#e8f2f3, #1e4046);
-  --muted-foreground: light-dark(#3c5558, #c3d6d6);
-  --input: light-dark(#5c7578, #8aa5a8);
 }
 
 body {
@@ -33,6 +26,9 @@ body {
   color: var(--cream);
   background: radial-gradient(ellipse at 32% 45%, #1f4a50, var(--wall) 65%) fixed var(--wall);
 }
+
+button:where(:not(.ghost, .primary, .segmented > *)) { background: #24484e; }
+button:where(:not(.ghost, .primary, .segmented > *):hover) { background: #2c565d; }
 
 .color-0 { color: #ff6a4d; }
 .color-1 { color: #4db5ff; }
