@@ -12,11 +12,17 @@ test "the exit beside the highest marble lights up, and a press sends the marble
   expect tab.count(css(".riders .marble")) == 1 and tab.count(css(".hopper .marble")) == 1
 }
 
-test "an exit that would clash is crossed out" {
+test "an exit that would clash is crossed out, until the marble has passed it" {
   tab = start_game()
   wait(3500ms)
   tab.click("Tip")
   expect tab.texts(css(".exit.booked text")) == ["3"]
+  wait_for_exit(tab, "4")
+  expect tab.count(css(".exit.booked")) == 0
+}
+
+test "the ramps have a stud for each of their beats" {
+  expect open_page().count(css(".stud")) == 1 + 2 + 2 + 3 + 3 + 4 + 4 + 5
 }
 
 test "the coach's star is taken off an exit that would clash" {
@@ -37,6 +43,7 @@ test "the timeline shows each trip's number, the beats that are taken, and where
   expect tab.attribute(css(".coming.taken:has(.color-0) > circle"), "cx") == "{6 * 28}"
   expect tab.attribute(css(".coming.taken:has(.color-1) > circle"), "cx") == "{7 * 28}"
   expect tab.attribute(css(".aim:not(.booked) circle"), "cx") == "{8 * 28}"
+  expect tab.attribute(css(".trip.color-0"), "d") == "M28 78 Q98 5 168 78"
 }
 
 test "a clash is seen coming, and then one marble bounces out" {
@@ -62,6 +69,11 @@ test "the juggler waits for two whole rounds, and then performs the pattern unde
   before = tab.attribute(css(".stage .color-0"), "transform")
   wait(100ms)
   expect tab.attribute(css(".stage .color-0"), "transform") != before
+
+  tab.click("Pause")
+  paused_at = tab.attribute(css(".stage .color-0"), "transform")
+  wait(300ms)
+  expect tab.attribute(css(".stage .color-0"), "transform") == paused_at
 }
 
 test "the page opens on a demo, which a tap on the machine doesn't disturb" {

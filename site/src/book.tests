@@ -86,3 +86,36 @@ test "saved entries that aren't patterns, or are the same pattern, aren't counte
   tab.click("Play")
   expect juggled(tab) == ["The W"] and figures(tab).last() == "6"
 }
+
+test "the book groups patterns by their marbles" {
+  tab = open_page()
+  tab.click("Pattern book")
+  expect tab.texts(css(".book h3")).first() == "2 marbles"
+  expect tab.texts(css(".book ul:first-of-type .digits")) == ["2", "40", "330", "420"]
+}
+
+test "in a lesson, the next marble stays in the hopper while one of the pattern's gaps goes by" {
+  tab = open_page()
+  learn(tab, "Two in One Hand")
+  wait(2700ms)  // It's nearly beat 2, which the pattern leaves empty.
+  expect tab.attribute(css(".hopper .marble"), "transform") == "translate(0.0 638.0)"
+}
+
+test "a game that was set aside isn't offered again once a later one has ended" {
+  tab = start_game()
+  learn(tab, "The Hold")
+  tab.click("New game")
+  tab.click("Brisk")
+  tip_at(tab, "43343")
+  wait(4s)
+  learn(tab, "The Hold")
+  expect tab.is_visible("Play a game") and not tab.is_visible("Back to game")
+}
+
+test "the rosette for a new pattern doesn't outlast its game" {
+  tab = start_game()
+  tip_at(tab, "333333")
+  expect tab.is_visible("New in your book!")
+  tab.click("New game")
+  expect not tab.is_visible("New in your book!")
+}
