@@ -52,3 +52,21 @@ test "marbles that spill by themselves make no pattern" {
 test "a round of nine beats is remembered for long enough" {
   expect credits(1, "99") == [(19, "900000000")]
 }
+
+test "trips from before a clash don't count toward a pattern after it" {
+  // The 4 clashes with the 3 behind it, and the spare marble takes the place of the one that's
+  // lost.
+  expect credits(4, "33433").is_empty()
+  expect credits(4, "3343333") == [(10, "3")]
+}
+
+test "a pattern is judged by the marbles in play on its last beat, and not when it's read" {
+  // The last 5 isn't back until beat 10. On beat 9 a fifth marble is fed in, or one is lost.
+  expect credits(5, "53535") == [(10, "53")]
+  expect credits(4, "5353532") == [(10, "53")]
+}
+
+test "the longest round is remembered while the longest trip holds up its reading" {
+  expect credits(8, "978888888".repeat(2)) == [(26, "978888888")]
+  expect credits(8, "788888889".repeat(2)) == [(27, "978888888")]
+}
