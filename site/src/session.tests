@@ -145,3 +145,30 @@ test "a game that is over keeps its result, and takes no more presses" {
     expect session.press().is_empty() and session.has_won and session.lamps == 22
   }
 }
+
+// Gives each marble in turn the next of these exits, and lets it spill once they've run out.
+// Returns the game, and how many lamps were lit after each beat.
+fn play_exits(exits: Str, beats: Int) -> (Session, List<Int>) {
+  var session = Session.game(), lamps = List<Int>(), turn = 0
+  for _ in 0..beats * ticks_per_beat {
+    if session.advance().any(event => event is :beat(_)) { lamps.push(session.lamps) }
+    while session.machine.aim() is some(aim) and exits.bytes.get(turn)?.to_digit(10) == aim.exit {
+      _ = session.press()
+      turn += 1
+    }
+  }
+
+  (session, lamps)
+}
+
+test "the catch of a spilled marble neither lights a lamp nor puts one out" {
+  // Six empty beats follow the ninth catch, and then the three spilled marbles come back.
+  (_, lamps) = play_exits("333333333", 22)
+  expect lamps[11..] == [9, 8, 7, 6, 5, 4, 3, 3, 3, 3, 2]
+}
+
+test "the first run doesn't begin until all three marbles are in" {
+  // Two marbles are caught on beats 3 to 5, while the third waits for the gap on beat 6.
+  (_, lamps) = play_exits("222333", 9)
+  expect lamps == [0, 0, 0, 0, 0, 0, 1, 2, 3]
+}
