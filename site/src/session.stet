@@ -70,10 +70,11 @@ pub fn Session.is_over(self) -> Bool { @has_won or @has_lost() }
 
 pub fn Session.takes_presses(self) -> Bool { @mode is not :demo(_) and not @is_over() }
 
-// A game's lamps count toward a marble, and a lesson's toward its pattern.
+// A game's lamps count toward a marble, and a lesson's toward its pattern. A won game keeps its row
+// even if a clash was already on its way.
 pub fn Session.lamp_count(self) -> Int {
   match @mode {
-    :game => lamps_needed(@machine.marble_count())
+    :game => lamps_needed(if @has_won { most_marbles } else { @machine.marble_count() })
     :lesson(pattern) | :demo(pattern) => pattern.beats_to_earn()
   }
 }
@@ -137,7 +138,12 @@ fn Session.on_beat(edit self, intake: Intake) -> List<Event> {
   if @mode is not :game {
     @lamps = if @slip is none { min(@diary.settled_count(), @lamp_count()) } else { 0 }
   } else if not @has_won {
-    if intake is :clash(_) { @clashes += 1 }
+    // The clash that loses a game has no run to extend, and still has to put the lamps out.
+    if intake is :clash(_) {
+      @clashes += 1
+      @lamps = 0
+    }
+
     @most_in_play = max(@most_in_play, @machine.in_play())
     if not @has_lost() and @extend_run(intake) { events.push(:earned_marble) }
   }

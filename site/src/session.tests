@@ -172,3 +172,31 @@ test "the first run doesn't begin until all three marbles are in" {
   (_, lamps) = play_exits("222333", 9)
   expect lamps == [0, 0, 0, 0, 0, 0, 1, 2, 3]
 }
+
+test "the clash that loses a game puts out its lamps too, and they stay out" {
+  // All three marbles come back on beat 15, while seven lamps are lit.
+  (session, lamps) = play_exits("333333333543", 40)
+  expect session.has_lost() and lamps[13] == 7
+  expect lamps[14..].all(lit => lit == 0)
+}
+
+test "a lost game lights no lamp, even for a catch" {
+  // A real game's last marble can only spill, so this one is tipped by hand.
+  var session = Session { mode: :game, machine: loaded(1) }
+  for _ in 0..2 * ticks_per_beat { _ = session.advance() }
+  marble = session.machine.tip() else panic("no marble is beside an exit")
+  for _ in 0..2 * ticks_per_beat { _ = session.advance() }
+  expect session.diary.lines[0].fate == :caught(marble) and session.lamps == 0
+}
+
+test "a won game keeps its full row of lamps through a clash that was already on its way" {
+  // The game is won on beat 139, and the 8 meets the 9 ahead of it on beat 142.
+  var session = Session.game()
+  _ = play(edit session, 139, (machine, aim) => {
+    aim.exit == (if aim.entered == 134 { 8 } else { machine.marble_count() })
+  })
+
+  for _ in 0..3 * ticks_per_beat { _ = session.advance() }
+  expect session.has_won and session.machine.marble_count() == 8 and session.clashes == 0
+  expect session.lamps == 22 and session.lamp_count() == 22
+}
