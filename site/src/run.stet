@@ -10,6 +10,10 @@ pub fn lamps_after(lit: Int, intake: Intake) -> Int {
   claim 0 <= result <= lit + 1
   claim (result > lit) == (intake is :caught(marble) and not marble.has_spilled)
   claim if intake is :clash(_) { result == 0 }
+  claim if intake is :empty { result == max(lit - 1, 0) }
+
+  // A marble that gets in by itself never costs a lamp, even if it spilled.
+  claim if intake is :fed | :caught(_) { result >= lit }
 
   match intake {
     :caught(marble) => if marble.has_spilled { lit } else { lit + 1 }

@@ -38,8 +38,18 @@ pub type Session {
 }
   claim @lamps >= 0
   claim @machine.marble_count() <= most_marbles
+  // No run begins while a marble is waiting to go in.
+  claim if @mode is :game and not @machine.hopper.is_empty() { @lamps == 0 }
+  // A game's row of lamps is full only if it's been won, and is never more than full.
+  claim if @has_won { @mode is :game and @lamps == 22 }
+  claim if @mode is :game and not @has_won { @lamps < 2 * @machine.marble_count() + 4 }
 
-pub fn Session.game() -> Session { Session { mode: :game, machine: loaded(first_marbles) } }
+pub fn Session.game() -> Session {
+  claim result.mode is :game and result.machine.marble_count() == 3
+  claim result.lamps == 0 and not result.has_won
+
+  Session { mode: :game, machine: loaded(first_marbles) }
+}
 
 pub fn Session.lesson(pattern: Pattern) -> Session {
   Session { mode: :lesson(pattern), machine: loaded(pattern.marbles()) }
@@ -66,13 +76,19 @@ pub fn Session.has_lost(self) -> Bool {
   @mode is :game and @machine.marble_count() < fewest_marbles
 }
 
-pub fn Session.is_over(self) -> Bool { @has_won or @has_lost() }
+pub fn Session.is_over(self) -> Bool {
+  claim result == (@has_won or (@mode is :game and @machine.marble_count() <= 1))
+
+  @has_won or @has_lost()
+}
 
 pub fn Session.takes_presses(self) -> Bool { @mode is not :demo(_) and not @is_over() }
 
 // A game's lamps count toward a marble, and a lesson's toward its pattern. A won game keeps its row
 // even if a clash was already on its way.
 pub fn Session.lamp_count(self) -> Int {
+  claim if @mode is :game { @lamps <= result and (@lamps == result) == @has_won }
+
   match @mode {
     :game => lamps_needed(if @has_won { most_marbles } else { @machine.marble_count() })
     :lesson(pattern) | :demo(pattern) => pattern.beats_to_earn()
@@ -97,6 +113,20 @@ pub fn Session.cue(self) -> Trip? {
 pub fn Session.may_feed_next(self) -> Bool { @cue_on(@machine.beat() + 1) != 0 }
 
 pub fn Session.press(edit self) -> List<Event> {
+  // A press tips the marble that the machine is aiming, unless this is a demo or the game is over.
+  claim if old @mode is not :demo(_)
+      and not (old self).is_over()
+      and (old @machine).aim() is some(aim) {
+    result.first() == Event.tipped(aim) and @machine.rollers == (old @machine).rollers + [aim]
+  } else {
+    result.is_empty() and identical(self, old self)
+  }
+
+  // It earns nothing by itself.
+  claim identical(self, Session { ..old self, machine: @machine, slip: @slip })
+  claim @machine.marble_count() == (old @machine).marble_count()
+  claim every event in result { event is :tipped(_) | :slipped }
+
   if not @takes_presses() { return [] }
 
   cue = @cue()
@@ -110,13 +140,50 @@ pub fn Session.press(edit self) -> List<Event> {
 }
 
 pub fn Session.advance(edit self) -> List<Event> {
+  spec marbles = (old @machine).marble_count()
+  spec is_playing = old @mode is :game and not old @has_won and marbles >= 2
+  spec is_counting = is_playing and (old @machine).hopper.is_empty()
+  spec ends_run =
+    is_counting and old @lamps + 1 == 2 * marbles + 4 and is_clean_catch(result.first())
+
+  claim @mode == old @mode
+
+  // The beat is reported first, and only on the tick that starts it.
+  claim if old @mode is :game { result.is_empty() == (@machine.tick % ticks_per_beat != 0) }
+
+  // A clean run adds a marble, or with nine it wins the game. Nothing else does either.
+  claim if old @mode is :game {
+    (@machine.marble_count() > marbles) == (ends_run and marbles < 9)
+      and @machine.marble_count() <= marbles + 1
+      and result.has(:earned_marble) == (ends_run and marbles < 9)
+  }
+
+  claim @has_won == (old @has_won or (ends_run and marbles == 9))
+
+  // Until then, each beat of a run counts.
+  claim if is_counting and not ends_run and result.first() is some(:beat(intake)) {
+    @lamps == lamps_after(old @lamps, intake)
+  }
+
+  // The lamps don't change between beats, or once the game is over.
+  claim if old @mode is :game and (result.is_empty() or not is_playing) { @lamps == old @lamps }
+
   // In a game, a marble is added only when the last lamp of a run is lit.
   claim if old @mode is :game and @machine.marble_count() > (old self).machine.marble_count() {
     old @lamps + 1 >= (old self).lamp_count() and @lamps == 0
   }
 
   var events = List<Event>()
-  if @machine.advance(@may_feed_next()) is some(intake) { events = @on_beat(intake) }
+  if @machine.advance(@may_feed_next()) is some(intake) {
+    // A clash shortens the row of lamps, and may end the game, so they're put out at once.
+    if intake is :clash(_) and @mode is :game and not @has_won {
+      @clashes += 1
+      @lamps = 0
+    }
+
+    events = @on_beat(intake)
+  }
+
   match @mode {
     :game => {}
     :lesson(pattern) => events.append(@watch_pupil(copy pattern))
@@ -124,6 +191,10 @@ pub fn Session.advance(edit self) -> List<Event> {
   }
 
   events
+}
+
+spec fn is_clean_catch(event: Event?) -> Bool {
+  event is some(:beat(:caught(marble))) and not marble.has_spilled
 }
 
 fn Session.on_beat(edit self, intake: Intake) -> List<Event> {
@@ -138,12 +209,6 @@ fn Session.on_beat(edit self, intake: Intake) -> List<Event> {
   if @mode is not :game {
     @lamps = if @slip is none { min(@diary.settled_count(), @lamp_count()) } else { 0 }
   } else if not @has_won {
-    // The clash that loses a game has no run to extend, and still has to put the lamps out.
-    if intake is :clash(_) {
-      @clashes += 1
-      @lamps = 0
-    }
-
     @most_in_play = max(@most_in_play, @machine.in_play())
     if not @has_lost() and @extend_run(intake) { events.push(:earned_marble) }
   }
@@ -153,12 +218,17 @@ fn Session.on_beat(edit self, intake: Intake) -> List<Event> {
 
 // Returns true if this beat earns a marble. A run can't begin until the hopper is empty.
 fn Session.extend_run(edit self, intake: Intake) -> Bool {
+  proved require @mode is :game and not @has_won
+
   if not @machine.hopper.is_empty() { return false }
-  @lamps = lamps_after(@lamps, intake)
-  if @lamps < @lamp_count() { return false }
+  lamps = lamps_after(@lamps, intake)
+  if lamps < @lamp_count() {
+    @lamps = lamps
+    return false
+  }
 
   if @machine.marble_count() == most_marbles {
-    @has_won = true
+    (@lamps, @has_won) = (lamps, true)
     return false
   }
 
