@@ -1,6 +1,8 @@
 // Juggling patterns, written as jugglers write them: one number for each beat, which is the trip
 // taken by the marble that went in on that beat. A 0 stands for a beat with no marble.
 
+part proofs/pattern
+
 pub const longest_round = 9
 
 pub type Trip = Int where 0 <= it <= 9
@@ -9,15 +11,18 @@ pub type Trip = Int where 0 <= it <= 9
 // that reads highest, so 234, 342 and 423 are one value.
 pub type Pattern { pub readonly trips: List<Trip> }
   claim @trips.size >= 1
+  claim is_round(@trips) and is_highest_rotation(@trips, @trips)
 
 // Returns none unless these trips can go round for ever without a clash. A round that is itself a
 // repeat, such as 5353, is also refused, since it's the same pattern as its shorter round.
 pub fn Pattern.of(round: [Trip]) -> Pattern? {
-  claim (result is not none) == (round.size >= 1 and is_juggleable(round) and not is_repeat(round))
+  claim (result is not none) == is_round(round)
   claim if result is some(pattern) { is_highest_rotation(pattern.trips, round) }
 
   if round.is_empty() or not is_juggleable(round) or is_repeat(round) { return none }
-  Pattern { trips: highest_rotation(round) }
+  trips = highest_rotation(round)
+  proof highest_rotation_is_round(round, trips)
+  Pattern { trips }
 }
 
 pub fn Pattern.parse(digits: Str) -> Pattern? {
@@ -79,6 +84,8 @@ fn ends_in_rounds(history: [Trip], size: Int, length: Int) -> Bool {
 
 // Whether there's a marble to throw, and no two trips end on the same beat of the round.
 fn is_juggleable(round: [Trip]) -> Bool {
+  claim result == (ends_apart(round) and any trip in round { trip > 0 })
+
   for later in 0..round.size {
     for earlier in 0..later {
       if (later + round[later] - earlier - round[earlier]) % round.size == 0 { return false }
@@ -89,6 +96,8 @@ fn is_juggleable(round: [Trip]) -> Bool {
 }
 
 fn is_repeat(round: [Trip]) -> Bool {
+  claim result == not is_shortest(round)
+
   for start in 1..round.size {
     if rotated(round, start) == round { return true }
   }
@@ -118,43 +127,40 @@ spec fn is_highest_rotation(trips: [Trip], round: [Trip]) -> Bool {
     and (every start in 0..round.size { started_at(round, start) <= trips })
 }
 
-// A pattern counts as the same wherever it starts.
+// These trips can be one round of a pattern.
+spec fn is_round(round: [Trip]) -> Bool {
+  (any trip in round { trip > 0 }) and ends_apart(round) and is_shortest(round)
+}
+
+spec fn ends_apart(round: [Trip]) -> Bool {
+  every later in 0..round.size {
+    every earlier in 0..later {
+      (later + round[later] - earlier - round[earlier]) % round.size != 0
+    }
+  }
+}
+
+spec fn is_shortest(round: [Trip]) -> Bool {
+  every start in 1..round.size { started_at(round, start) != round }
+}
+
+// A round is the same pattern wherever it starts, or else is no pattern from any start.
 pub proof fn same_wherever_it_starts(round: [Trip], start: Int) {
   require 0 <= start < round.size
-  claim if Pattern.of(round) is some(first) and Pattern.of(rotated(round, start)) is some(second) {
-    first == second
-  }
+  claim Pattern.of(round) == Pattern.of(rotated(round, start))
 
+  round_from_any_start(round, start)
   if Pattern.of(round) is some(first) and Pattern.of(rotated(round, start)) is some(second) {
     one_highest_rotation(round, start, first.trips, second.trips)
   }
 }
 
-proof fn one_highest_rotation(round: [Trip], start: Int, first: [Trip], second: [Trip]) {
-  require 0 <= start < round.size
-  require is_highest_rotation(first, round)
-  require is_highest_rotation(second, started_at(round, start))
-  claim first == second
+// However long a pattern is juggled, no two of its trips end on the same beat.
+pub proof fn never_clashes(pattern: Pattern, first: Int, second: Int) {
+  require first != second
+  claim first + pattern.trip_on(first) != second + pattern.trip_on(second)
 
-  // Each is a rotation of the other's round, so neither can be higher than the other.
-  size = round.size
-  moved = started_at(round, start)
-  prove every at in 0..size { started_at(moved, at) <= first } by {
-    rotations_add_up(
-      round,
-      start,
-      at,
-      if start + at < size { start + at } else { start + at - size },
-    )
-  }
-
-  prove every at in 0..size { started_at(round, at) <= second } by {
-    rotations_add_up(round, start, if at >= start { at - start } else { at - start + size }, at)
-  }
-}
-
-proof fn rotations_add_up(round: [Trip], first: Int, second: Int, total: Int) {
-  require 0 <= first < round.size and 0 <= second < round.size and 0 <= total < round.size
-  require total == first + second or total == first + second - round.size
-  claim started_at(started_at(round, first), second) == started_at(round, total)
+  size = pattern.trips.size
+  apart_either_way(pattern.trips, first.floor_mod(size), second.floor_mod(size))
+  multiple_has_no_remainder(second.floor_div(size) - first.floor_div(size), size)
 }

@@ -1,0 +1,132 @@
+// The lemmas behind pattern.stet's claims, which are mostly about starting a round elsewhere.
+part of pattern
+
+proof fn one_highest_rotation(round: [Trip], start: Int, first: [Trip], second: [Trip]) {
+  require 0 <= start < round.size
+  require is_highest_rotation(first, round)
+  require is_highest_rotation(second, started_at(round, start))
+  claim first == second
+
+  // Each is a rotation of the other's round, so neither can be higher than the other.
+  size = round.size
+  moved = started_at(round, start)
+  prove every at in 0..size { started_at(moved, at) <= first } by {
+    rotations_add_up(
+      round,
+      start,
+      at,
+      if start + at < size { start + at } else { start + at - size },
+    )
+  }
+
+  prove every at in 0..size { started_at(round, at) <= second } by {
+    rotations_add_up(round, start, if at >= start { at - start } else { at - start + size }, at)
+  }
+}
+
+proof fn rotations_add_up(round: [Trip], first: Int, second: Int, total: Int) {
+  require 0 <= first < round.size and 0 <= second < round.size and 0 <= total < round.size
+  require total == first + second or total == first + second - round.size
+  claim started_at(started_at(round, first), second) == started_at(round, total)
+}
+
+proof fn highest_rotation_is_round(round: [Trip], trips: [Trip]) {
+  require is_round(round) and is_highest_rotation(trips, round)
+  claim is_round(trips) and is_highest_rotation(trips, trips)
+
+  prove every start in 0..round.size {
+    if trips == started_at(round, start) { is_round(trips) and is_highest_rotation(trips, trips) }
+  } by {
+    round_from_any_start(round, start)
+    highest_from_any_start(round, start, trips)
+  }
+}
+
+proof fn highest_from_any_start(round: [Trip], start: Int, trips: [Trip]) {
+  require 0 <= start < round.size and is_highest_rotation(trips, round)
+  claim is_highest_rotation(trips, started_at(round, start))
+
+  size = round.size
+  moved = started_at(round, start)
+  prove every at in 0..size { started_at(moved, at) <= trips } by {
+    rotations_add_up(round, start, at, wrapped(start + at, size))
+  }
+
+  prove every at in 0..size {
+    if trips == started_at(round, at) {
+      any other in 0..size { trips == started_at(moved, other) }
+    }
+  } by {
+    rotations_add_up(round, start, wrapped(at - start + size, size), at)
+  }
+}
+
+// A place in a round, counted from at most one round before.
+spec fn wrapped(at: Int, size: Int) -> Int {
+  if at < size { at } else { at - size }
+}
+
+proof fn round_from_any_start(round: [Trip], start: Int) {
+  require 0 <= start < round.size
+  claim is_round(round) == is_round(started_at(round, start))
+
+  moved = started_at(round, start)
+  back = wrapped(round.size - start, round.size)
+  rotations_add_up(round, start, back, 0)
+  prove started_at(moved, back) == round
+  if is_round(round) { stays_round(round, start) }
+  if is_round(moved) { stays_round(moved, back) }
+}
+
+proof fn stays_round(round: [Trip], start: Int) {
+  require 0 <= start < round.size and is_round(round)
+  claim is_round(started_at(round, start))
+
+  stays_apart(round, start)
+  stays_shortest(round, start)
+}
+
+proof fn stays_apart(round: [Trip], start: Int) {
+  require 0 <= start < round.size and ends_apart(round)
+  claim ends_apart(started_at(round, start))
+
+  size = round.size
+  moved = started_at(round, start)
+  prove every later in 0..size {
+    every earlier in 0..later {
+      (later + moved[later] - earlier - moved[earlier]) % size != 0
+    }
+  } by {
+    apart_either_way(round, wrapped(start + later, size), wrapped(start + earlier, size))
+    one_round_more(later + moved[later] - earlier - moved[earlier], size)
+  }
+}
+
+proof fn stays_shortest(round: [Trip], start: Int) {
+  require 0 <= start < round.size and is_shortest(round)
+  claim is_shortest(started_at(round, start))
+
+  size = round.size
+  moved = started_at(round, start)
+  back = wrapped(size - start, size)
+  rotations_add_up(round, start, back, 0)
+  prove every at in 1..size { started_at(moved, at) != moved } by {
+    rotations_add_up(moved, at, back, wrapped(at + back, size))
+    rotations_add_up(moved, back, at, wrapped(at + back, size))
+  }
+}
+
+proof fn apart_either_way(round: [Trip], first: Int, second: Int) {
+  require ends_apart(round) and 0 <= first < round.size and 0 <= second < round.size
+  claim first == second or (first + round[first] - second - round[second]) % round.size != 0
+}
+
+proof fn one_round_more(gap: Int, size: Int) {
+  require size > 0
+  claim (gap % size == 0) == ((gap - size) % size == 0)
+}
+
+proof fn multiple_has_no_remainder(rounds: Int, size: Int) {
+  require size > 0
+  claim (rounds * size) % size == 0
+}
