@@ -34,10 +34,19 @@ pub fn Pattern.parse(digits: Str) -> Pattern? {
 pub fn Pattern.digits(self) -> Text { @trips.map(trip => "{trip}").join("") }
 
 // The number of marbles in any pattern is the average of its trips.
-pub fn Pattern.marbles(self) -> Int { @trips.sum(trip => Int(trip)) / @trips.size }
+pub fn Pattern.marbles(self) -> Int {
+  claim result == average(@trips)
+
+  @trips.sum(trip => Int(trip)) / @trips.size
+}
 
 // A round is kept from where it reads highest, so no trip is longer than its first.
-pub fn Pattern.highest(self) -> Trip { @trips[0] }
+pub fn Pattern.highest(self) -> Trip {
+  claim @trips.has(result) and every trip in @trips { trip <= result }
+
+  proof first_is_longest(@trips)
+  @trips[0]
+}
 
 pub fn Pattern.trip_on(self, beat: Int) -> Trip { @trips[beat.floor_mod(@trips.size)] }
 
@@ -45,6 +54,7 @@ pub fn Pattern.trip_on(self, beat: Int) -> Trip { @trips[beat.floor_mod(@trips.s
 // longer than that for every marble to have had a turn.
 pub fn Pattern.beats_to_earn(self) -> Int {
   claim result >= 2 * @trips.size
+  claim result == beats_needed(self)
 
   max(2 * @trips.size, @highest())
 }
@@ -62,8 +72,21 @@ pub fn recognize(history: [Trip], marbles: Int) -> Pattern? {
       and pattern.marbles() == marbles
   }
 
+  claim if result is some(pattern) { ends_in(history, pattern, marbles) }
+
+  // Every pattern that has repeated is found, unless one with a longer round has too.
+  claim every pattern: Pattern {
+    if ends_in(history, pattern, marbles) { result is some(found) and found.stands_for(pattern) }
+  }
+
   for size in reverse 1..=min(longest_round, history.size / 2) {
+    invariant every longer: Pattern {
+      if ends_in(history, longer, marbles) { longer.trips.size <= size }
+    }
+
+    proof one_candidate(history, size, marbles)
     pattern = Pattern.of(history[history.size - size..]) else continue
+    proof candidate_decides(history, pattern, marbles)
     if pattern.marbles() == marbles and ends_in_rounds(history, size, pattern.beats_to_earn()) {
       return pattern
     }
@@ -72,8 +95,47 @@ pub fn recognize(history: [Trip], marbles: Int) -> Pattern? {
   none
 }
 
+// The rule for crediting a pattern. The latest trips go round it at least twice, from any start,
+// and it uses just this many marbles.
+pub spec fn ends_in(history: [Trip], pattern: Pattern, marbles: Int) -> Bool {
+  opaque
+
+  claim if result {
+    pattern.trips.size <= 9 and 2 * pattern.trips.size <= history.size
+  }
+
+  size = pattern.trips.size
+  size <= 9
+    and average(pattern.trips) == marbles
+    and repeats(history, size, beats_needed(pattern))
+    and (any start in 0..size {
+      history[history.size - size..] == started_at(pattern.trips, start)
+    })
+}
+
+spec fn repeats(history: [Trip], size: Int, length: Int) -> Bool {
+  0 <= size <= length <= history.size
+    and every at in history.size - length + size..history.size { history[at] == history[at - size] }
+}
+
+// When several patterns end on the same beat, only the one with the longest round is credited.
+pub spec fn Pattern.stands_for(self, other: Pattern) -> Bool {
+  self == other or @trips.size > other.trips.size
+}
+
+spec fn beats_needed(pattern: Pattern) -> Int { max(2 * pattern.trips.size, pattern.trips[0]) }
+
+spec fn average(trips: [Trip]) -> Int {
+  require trips.size > 0
+
+  trips.sum(trip => Int(trip)) / trips.size
+}
+
 // Whether the last `length` trips repeat themselves every `size` beats.
 fn ends_in_rounds(history: [Trip], size: Int, length: Int) -> Bool {
+  proved require 0 <= size <= length
+  claim result == repeats(history, size, length)
+
   if length > history.size { return false }
   for at in history.size - length + size..history.size {
     if history[at] != history[at - size] { return false }

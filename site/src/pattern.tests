@@ -1,3 +1,5 @@
+import ./names { classics }
+
 fn digits_of(round: Str) -> Text? { Pattern.parse(round).map(pattern => pattern.digits()) }
 
 fn recognized(history: Str, marbles: Int) -> Text? {
@@ -55,4 +57,19 @@ test "every round of four beats is judged as playing it out would, wherever it s
     expect (pattern is none) == (is_doubled or ever_clashes(round))
     expect Pattern.of(round[1..] + round[..1]) == pattern
   }
+}
+
+test "every pattern in the book is recognized from each of its starts, and not a beat early" {
+  for pattern in classics {
+    for start in 0..pattern.trips.size {
+      trips = List.filled_by(pattern.beats_to_earn(), beat => pattern.trip_on(start + beat))
+      expect recognize(trips, pattern.marbles()) == pattern
+      expect recognize(trips[1..], pattern.marbles()) != pattern
+    }
+  }
+}
+
+test "a round of ten beats is too long to be recognized" {
+  expect digits_of("4233333333") == "4233333333"
+  expect recognized("3333333342".repeat(2), 3) is none
 }

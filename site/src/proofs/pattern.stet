@@ -130,3 +130,70 @@ proof fn multiple_has_no_remainder(rounds: Int, size: Int) {
   require size > 0
   claim (rounds * size) % size == 0
 }
+
+proof fn first_is_longest(trips: [Trip]) {
+  require is_highest_rotation(trips, trips)
+  claim every trip in trips { trip <= trips[0] }
+
+  prove every at in 0..trips.size { trips[at] <= trips[0] } by {
+    prove started_at(trips, at) <= trips and started_at(trips, at)[0] == trips[at]
+  }
+}
+
+proof fn round_is_rotation(round: [Trip], trips: [Trip]) {
+  require is_highest_rotation(trips, round)
+  claim any start in 0..trips.size { round == started_at(trips, start) }
+
+  size = round.size
+  prove every at in 0..size {
+    if trips == started_at(round, at) { round == started_at(trips, wrapped(size - at, size)) }
+  } by {
+    rotations_add_up(round, at, wrapped(size - at, size), 0)
+  }
+}
+
+proof fn last_round_is_pattern(history: [Trip], pattern: Pattern, marbles: Int) {
+  require ends_in(history, pattern, marbles)
+
+  spec round = history[history.size - pattern.trips.size..]
+  claim is_round(round) and is_highest_rotation(pattern.trips, round)
+
+  prove every start in 0..round.size {
+    if round == started_at(pattern.trips, start) {
+      is_round(round) and is_highest_rotation(pattern.trips, round)
+    }
+  } by {
+    stays_round(pattern.trips, start)
+    highest_from_any_start(pattern.trips, start, pattern.trips)
+  }
+}
+
+// A pattern of this size can only be the one that the last round makes.
+proof fn one_candidate(history: [Trip], size: Int, marbles: Int) {
+  require 1 <= size <= history.size
+
+  spec round = history[history.size - size..]
+  claim every pattern: Pattern {
+    if pattern.trips.size == size and ends_in(history, pattern, marbles) {
+      is_round(round) and is_highest_rotation(pattern.trips, round)
+    }
+  } by {
+    last_round_is_pattern(history, pattern, marbles)
+  }
+}
+
+proof fn candidate_decides(history: [Trip], pattern: Pattern, marbles: Int) {
+  spec size = pattern.trips.size
+
+  require size <= min(9, history.size)
+  require is_highest_rotation(pattern.trips, history[history.size - size..])
+
+  claim ends_in(history, pattern, marbles)
+    == (average(pattern.trips) == marbles and repeats(history, size, beats_needed(pattern)))
+  claim every other: Pattern {
+    if other.trips.size == size and ends_in(history, other, marbles) { other == pattern }
+  }
+
+  round_is_rotation(history[history.size - size..], pattern.trips)
+  one_candidate(history, size, marbles)
+}
