@@ -1,5 +1,6 @@
 // The machine: a screw that lifts marbles, the ramps that bring them back, and the intake where
 // they meet. It counts time in whole ticks, and knows nothing about scores or patterns.
+import ./history { Beat, away_after, can_follow, is_away }
 
 pub const ticks_per_beat = 480
 
@@ -35,6 +36,7 @@ pub type Machine {
   pub readonly hopper: List<Int> = [],
   pub readonly riders: List<Rider> = [],
   pub readonly rollers: List<Roller> = [],
+  pub readonly history: ProofOnly<List<Beat>> = proof_only([]),
 }
   claim @tick >= 0
   // The intake accepts at most one marble on each beat, and the riders are listed from the top
@@ -52,6 +54,19 @@ pub type Machine {
   // Marbles leave the screw in the order in which they came.
   claim every roller in @rollers {
     every rider in @riders { roller.entered < rider.entered }
+  }
+  claim every later in 0..@rollers.size {
+    every earlier in 0..later { @rollers[earlier].entered < @rollers[later].entered }
+  }
+  // The history has every beat so far, and its marbles that are away are just those in the machine.
+  claim @history.size == @tick / ticks_per_beat
+  claim every rider in @riders { is_away(@history, rider.entered) }
+  claim every roller in @rollers { is_away(@history, roller.entered) }
+  claim every beat: Int {
+    if is_away(@history, beat) {
+      (any rider in @riders { rider.entered == beat })
+        or (any roller in @rollers { roller.entered == beat })
+    }
   }
 
 pub fn Machine.new() -> Machine { Machine {} }
@@ -118,7 +133,7 @@ pub fn Machine.aim(self) -> Roller? {
 // Tips out the highest marble at its current exit.
 pub fn Machine.tip(edit self) -> Roller? {
   claim result == (old self).aim()
-  claim @tick == old @tick and @hopper == old @hopper
+  claim @tick == old @tick and @hopper == old @hopper and @history == old @history
   claim match result {
     some(tipped) => {
       tipped.entered == (old @riders)[0].entered
@@ -168,6 +183,18 @@ pub fn Machine.advance(edit self, may_feed: Bool) -> Intake? {
   // The machine never causes a clash by itself, whether by feeding a marble or by spilling one.
   claim (old self).is_clash_coming() or (arriving.size <= 1 and not @is_clash_coming())
 
+  // Only a press starts a trip that counts. Any other marble that's new on a ramp has spilled.
+  claim every roller in @rollers { (old @rollers).has(roller) or roller.has_spilled }
+
+  // The history gets each beat just as it's reported.
+  claim match result {
+    some(intake) => {
+      @history == old @history + [Beat { intake, in_play: @in_play() }]
+        and can_follow(old @history, intake)
+    }
+    none => @history == old @history
+  }
+
   @tick += 1
   if @tick % ticks_per_beat != 0 {
     if @riders.first() is some(highest) and exit_beside(highest, @tick) > top_exit {
@@ -179,15 +206,27 @@ pub fn Machine.advance(edit self, may_feed: Bool) -> Intake? {
 
   beat = @tick / ticks_per_beat
   arrivals = @rollers.filter(roller => roller.due() == beat)
-  @rollers.retain(roller => roller.due() != beat)
-  if arrivals.first() is some(first) {
-    @riders.push(Rider { color: first.color, entered: beat })
-    return if arrivals.size == 1 { :caught(first) } else { :clash(arrivals) }
+  prove every roller in @rollers { 1 <= roller.entered <= beat }
+  prove arrivals == arriving
+  prove if arrivals.size > 1 {
+    @rollers.count(other => other.due() == arrivals[0].due()) > 1 and (old self).is_clash_coming()
   }
 
-  if not may_feed or @hopper.is_empty() { return :empty }
-  @riders.push(Rider { color: @hopper.remove(0), entered: beat })
-  :fed
+  @rollers.retain(roller => roller.due() != beat)
+  intake: Intake = if arrivals.first() is some(first) {
+    @riders.push(Rider { color: first.color, entered: beat })
+    if arrivals.size == 1 { :caught(first) } else { :clash(arrivals) }
+  } else if may_feed and not @hopper.is_empty() {
+    @riders.push(Rider { color: @hopper.remove(0), entered: beat })
+    :fed
+  } else {
+    :empty
+  }
+
+  spec latest = Beat { intake, in_play: @riders.size + @rollers.size }
+  proof away_after(@history, latest)
+  @history = proof_only(@history + [latest])
+  intake
 }
 
 // A player who waits always gets a safe choice.
