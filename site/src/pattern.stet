@@ -226,3 +226,12 @@ pub proof fn never_clashes(pattern: Pattern, first: Int, second: Int) {
   apart_either_way(pattern.trips, first.floor_mod(size), second.floor_mod(size))
   multiple_has_no_remainder(second.floor_div(size) - first.floor_div(size), size)
 }
+
+// No pattern needs more than the last eighteen trips.
+pub proof fn only_the_latest_count(history: [Trip], kept: Int, pattern: Pattern, marbles: Int) {
+  require kept >= 18
+  claim ends_in(history.last_items(kept), pattern, marbles) == ends_in(history, pattern, marbles)
+
+  unfold ends_in(history, pattern, marbles)
+  unfold ends_in(history.last_items(kept), pattern, marbles)
+}

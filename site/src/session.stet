@@ -38,6 +38,8 @@ pub type Session {
 }
   claim @lamps >= 0
   claim @machine.marble_count() <= most_marbles
+  // The diary is told of every beat, just as it happened.
+  claim @diary.history == @machine.history
   // No run begins while a marble is waiting to go in.
   claim if @mode is :game and not @machine.hopper.is_empty() { @lamps == 0 }
   // A game's row of lamps is full only if it's been won, and is never more than full.
@@ -59,7 +61,12 @@ pub fn Session.lesson(pattern: Pattern) -> Session {
 pub fn Session.demo(pattern: Pattern) -> Session {
   var demo = Session { mode: :demo(pattern), machine: loaded(pattern.marbles()) }
   beats = pattern.beats_to_earn() + pattern.highest()
-  for _ in 0..beats * ticks_per_beat { _ = demo.advance() }
+  for _ in 0..beats * ticks_per_beat {
+    invariant demo.diary.history == demo.machine.history
+
+    _ = demo.advance()
+  }
+
   demo
 }
 
@@ -175,13 +182,15 @@ pub fn Session.advance(edit self) -> List<Event> {
 
   var events = List<Event>()
   if @machine.advance(@may_feed_next()) is some(intake) {
+    found = @diary.record(@machine.beat(), intake, @machine.in_play())
+
     // A clash shortens the row of lamps, and may end the game, so they're put out at once.
     if intake is :clash(_) and @mode is :game and not @has_won {
       @clashes += 1
       @lamps = 0
     }
 
-    events = @on_beat(intake)
+    events = @on_beat(intake, found)
   }
 
   match @mode {
@@ -197,9 +206,9 @@ spec fn is_clean_catch(event: Event?) -> Bool {
   event is some(:beat(:caught(marble))) and not marble.has_spilled
 }
 
-fn Session.on_beat(edit self, intake: Intake) -> List<Event> {
+fn Session.on_beat(edit self, intake: Intake, found: [Pattern]) -> List<Event> {
   var events: List<Event> = [:beat(intake)]
-  for pattern in @diary.record(@machine.beat(), intake, @machine.in_play()) {
+  for pattern in found {
     if @patterns.last() == pattern { continue }
     @patterns.retain(other => other != pattern)
     @patterns.push(pattern)
