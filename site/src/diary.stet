@@ -92,6 +92,8 @@ pub fn Diary.record(edit self, beat: Int, intake: Intake, in_play: Int) -> List<
 
 // Each pattern that ended on this beat is listed, or else one with a longer round that did too.
 pub spec fn misses_none(listed: [Pattern], history: [Beat], end: Int) -> Bool {
+  opaque
+
   every pattern: Pattern {
     if has_juggled(history, end, pattern) {
       any other in listed {

@@ -1,6 +1,7 @@
 // One spell at the machine, from the first marble on. The page turns it a tick at a time, and
 // passes on the player's presses.
-import ./diary { Diary }
+import ./diary { Diary, misses_none, still_misses_none }
+import ./history { Beat, has_just_juggled, has_just_settled }
 import ./machine { Intake, Machine, Roller, ticks_per_beat, ticks_per_exit }
 import ./pattern { Pattern, Trip }
 import ./run { lamps_after, lamps_needed }
@@ -48,7 +49,7 @@ pub type Session {
 
 pub fn Session.game() -> Session {
   claim result.mode is :game and result.machine.marble_count() == 3
-  claim result.lamps == 0 and not result.has_won
+  claim result.lamps == 0 and not result.has_won and result.patterns.is_empty()
 
   Session { mode: :game, machine: loaded(first_marbles) }
 }
@@ -132,6 +133,7 @@ pub fn Session.press(edit self) -> List<Event> {
   // It earns nothing by itself.
   claim identical(self, Session { ..old self, machine: @machine, slip: @slip })
   claim @machine.marble_count() == (old @machine).marble_count()
+  claim @machine.history == (old @machine).history
   claim every event in result { event is :tipped(_) | :slipped }
 
   if not @takes_presses() { return [] }
@@ -153,7 +155,32 @@ pub fn Session.advance(edit self) -> List<Event> {
   spec ends_run =
     is_counting and old @lamps + 1 == 2 * marbles + 4 and is_clean_catch(result.first())
 
+  spec history = history_after(old @machine, result.first())
+  spec is_beat = result.first() is some(:beat(_))
+
   claim @mode == old @mode
+
+  // The beat that's reported is the machine's own, unless a lesson has just started again.
+  claim @machine.history == history or (@mode is :lesson(_) and @machine.tick == 0)
+
+  // A pattern is credited only when the marbles have really juggled it, and never in a demo.
+  claim every event in result {
+    if event is :credited(pattern) { has_just_juggled(history, pattern) and @mode is not :demo(_) }
+  }
+
+  // Every pattern that they juggle is listed as soon as they're back, and stays listed.
+  claim every end in 1..=history.size {
+    if is_beat and has_just_settled(history, end) { misses_none(@patterns, history, end) }
+  }
+
+  claim every pattern in old @patterns { @patterns.has(pattern) }
+
+  // Nothing else is listed, and the player is credited with whatever is new.
+  claim every pattern in @patterns {
+    (old @patterns).has(pattern)
+      or (has_just_juggled(history, pattern)
+        and (@mode is :demo(_) or result.has(:credited(pattern))))
+  }
 
   // The beat is reported first, and only on the tick that starts it.
   claim if old @mode is :game { result.is_empty() == (@machine.tick % ticks_per_beat != 0) }
@@ -190,7 +217,10 @@ pub fn Session.advance(edit self) -> List<Event> {
       @lamps = 0
     }
 
+    prove @machine.history == history_after(old @machine, Event.beat(intake))
+    spec beats = @machine.history
     events = @on_beat(intake, found)
+    proof still_misses_none(found, @patterns, beats)
   }
 
   match @mode {
@@ -202,24 +232,58 @@ pub fn Session.advance(edit self) -> List<Event> {
   events
 }
 
+// The machine's history after a tick that began with this event.
+spec fn history_after(machine: Machine, event: Event?) -> [Beat] {
+  some(:beat(intake)) = event else return machine.history
+  added = match intake {
+    :fed => 1
+    :clash(marbles) => 1 - marbles.size
+    :empty | :caught(_) => 0
+  }
+
+  machine.history + [Beat { intake, in_play: machine.in_play() + added }]
+}
+
 spec fn is_clean_catch(event: Event?) -> Bool {
   event is some(:beat(:caught(marble))) and not marble.has_spilled
 }
 
 fn Session.on_beat(edit self, intake: Intake, found: [Pattern]) -> List<Event> {
+  proved require every pattern in found { has_just_juggled(@machine.history, pattern) }
+
   var events: List<Event> = [:beat(intake)]
-  for pattern in found {
-    if @patterns.last() == pattern { continue }
-    @patterns.retain(other => other != pattern)
-    @patterns.push(pattern)
-    if @mode is not :demo(_) { events.push(:credited(pattern)) }
-  }
+  events.append(@list_patterns(found))
 
   if @mode is not :game {
     @lamps = if @slip is none { min(@diary.settled_count(), @lamp_count()) } else { 0 }
   } else if not @has_won {
     @most_in_play = max(@most_in_play, @machine.in_play())
     if not @has_lost() and @extend_run(intake) { events.push(:earned_marble) }
+  }
+
+  events
+}
+
+// A pattern that goes on is announced only once.
+fn Session.list_patterns(edit self, found: [Pattern]) -> List<Event> {
+  proved require every pattern in found { has_just_juggled(@machine.history, pattern) }
+  claim identical(self, Session { ..old self, patterns: @patterns })
+  claim every pattern in old @patterns + found { @patterns.has(pattern) }
+  claim every pattern in @patterns {
+    (old @patterns).has(pattern)
+      or (found.has(pattern) and (@mode is :demo(_) or result.has(:credited(pattern))))
+  }
+
+  claim every event in result {
+    event is :credited(pattern) and found.has(pattern) and @mode is not :demo(_)
+  }
+
+  var events = List<Event>()
+  for pattern in found {
+    if @patterns.last() == pattern { continue }
+    @patterns.retain(other => other != pattern)
+    @patterns.push(pattern)
+    if @mode is not :demo(_) { events.push(:credited(pattern)) }
   }
 
   events
@@ -272,6 +336,10 @@ fn Session.missed_cue(self) -> Trip? {
 
 // Tips each marble just as it comes level with its exit.
 fn Session.follow_cues(edit self) -> List<Event> {
+  claim identical(self, Session { ..old self, machine: @machine })
+  claim @machine.history == (old @machine).history
+  claim every event in result { event is :tipped(_) }
+
   var events = List<Event>()
   while @machine.tick % ticks_per_exit == 0 and @machine.aim() is some(aim) and aim.exit == @cue() {
     events.push(:tipped(@machine.tip() else break))

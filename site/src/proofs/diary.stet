@@ -58,3 +58,10 @@ proof fn enough_is_kept(lines: [Line], history: [Beat], last: Int) {
     }
   }
 }
+
+pub proof fn still_misses_none(listed: [Pattern], more: [Pattern], history: [Beat]) {
+  require every pattern in listed { more.has(pattern) }
+  claim every end in 1..=history.size {
+    if misses_none(listed, history, end) { misses_none(more, history, end) }
+  }
+}
