@@ -195,3 +195,11 @@ test "the demo stands still for someone who has asked for less motion" {
   tab.click("Play")
   expect not tab.is_visible("Paused")
 }
+
+test "a page that stalls doesn't carry the marbles past their exits" {
+  tab = start_game()
+  wait_for_exit(tab, "3")
+  tab.set_frame_rate(1)
+  wait(3s)
+  expect tab.texts(css(".exit.current text")) == ["3"]
+}

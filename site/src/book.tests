@@ -119,3 +119,13 @@ test "the rosette for a new pattern doesn't outlast its game" {
   tab.click("New game")
   expect not tab.is_visible("New in your book!")
 }
+
+test "the rosette isn't passed on to a pattern that was already in the book" {
+  tab = open_page()
+  tab.store(:local, "progress", `{"found": ["423"], "most_marbles": 3}`)
+  tab.click("Play")
+  tip_at(tab, "333333")
+  expect tab.is_visible("New in your book!")
+  tip_at(tab, "423423423")
+  expect tab.texts(css(".placard")) == ["The W 423"] and not tab.is_visible("New in your book!")
+}

@@ -117,3 +117,24 @@ test "each exit chimes its own note, until the page is muted" {
   tip_at(tab, "4")
   expect Speaker.chimes[3..] == [329.6]
 }
+
+test "the key that turns the screw by hand does nothing at any other pace" {
+  tab = start_game()
+  wait_for_exit(tab, "3")
+  press_all(tab, "p right right right")
+  expect tab.is_visible("Paused") and tab.texts(css(".exit.current text")) == ["3"]
+}
+
+test "a turn by hand that is still under way isn't carried into a new game" {
+  tab = start_game()
+  tab.click("By hand")
+  press_all(tab, "right n")
+  wait(1s)
+  expect advice(tab).starts_with("The screw is waiting")
+}
+
+test "a demo carries on behind the help" {
+  tab = open_page()
+  press_all(tab, "? escape")
+  expect not tab.is_visible("Paused")
+}

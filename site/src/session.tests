@@ -200,3 +200,48 @@ test "a won game keeps its full row of lamps through a clash that was already on
   expect session.has_won and session.machine.marble_count() == 8 and session.clashes == 0
   expect session.lamps == 22 and session.lamp_count() == 22
 }
+
+test "a lesson's lamps stay full until a slip, and its pattern outlasts the fresh start" {
+  var lesson = Session.lesson(parsed("423"))
+  _ = follow_lesson(edit lesson, 40)
+  expect lesson.lamps == 6 and lesson.lamp_count() == 6
+
+  // The marble from beat 40 wants exit 4.
+  expect play_exit(edit lesson, 1, 2).has(:slipped) and lesson.lamps == 0
+  _ = follow_lesson(edit lesson, 2)
+  expect lesson.machine.beat() == 0 and lesson.patterns == [parsed("423")]
+}
+
+test "a demo tips each marble just as it comes level with its exit" {
+  var demo = Session.demo(parsed("534"))
+  tips = play(edit demo, 3, (_, _) => false).filter_map(event => {
+    if event is :tipped(marble) { marble.tipped_at - marble.entered * ticks_per_beat } else { none }
+  })
+
+  expect tips.sorted() == [2 * ticks_per_exit, 3 * ticks_per_exit, 4 * ticks_per_exit]
+}
+
+// A marble can't take exit 1, or leave the screw before one that's above it.
+fn suits_the_screw(pattern: Pattern) -> Bool {
+  for beat, trip in pattern.trips {
+    for later in 1..=4 {
+      next = pattern.trip_on(beat + later)
+      if trip == 1 or 0 < next < trip - 2 * later { return false }
+    }
+  }
+
+  true
+}
+
+test "every pattern of up to four beats that a player could invent has a lesson that earns it" {
+  rounds = List.filled_by(10_000, number => "{number}")
+  patterns =
+    Set.of(rounds.filter_map(digits => Pattern.parse(digits))).keys().filter(suits_the_screw)
+  expect patterns.has(parsed("4233")) and not patterns.has(parsed("744"))
+  for pattern in patterns {
+    var lesson = Session.lesson(pattern)
+    expect not follow_lesson(edit lesson, 20).has(:slipped)
+    expect lesson.patterns == [pattern] and lesson.lamps == lesson.lamp_count()
+    expect Pattern.parse(pattern.digits()) == pattern
+  }
+}
