@@ -149,19 +149,46 @@ pub fn Session.press(edit self) -> List<Event> {
 }
 
 pub fn Session.advance(edit self) -> List<Event> {
+  spec history = history_after(old @machine, result.first())
+  spec is_beat = result.first() is some(:beat(_))
   spec marbles = (old @machine).marble_count()
   spec is_playing = old @mode is :game and not old @has_won and marbles >= 2
   spec is_counting = is_playing and (old @machine).hopper.is_empty()
   spec ends_run =
     is_counting and old @lamps + 1 == 2 * marbles + 4 and is_clean_catch(result.first())
 
-  spec history = history_after(old @machine, result.first())
-  spec is_beat = result.first() is some(:beat(_))
-
   claim @mode == old @mode
 
   // The beat that's reported is the machine's own, unless a lesson has just started again.
   claim @machine.history == history or (@mode is :lesson(_) and @machine.tick == 0)
+
+  // A game's screw turns by one tick, and it has news only when that starts a beat.
+  claim if @mode is :game {
+    @machine.tick == (old @machine).tick + 1
+      and result.is_empty() == (@machine.tick % ticks_per_beat != 0)
+  }
+
+  // A clean run adds a marble, or with nine it wins the game. Nothing else does either.
+  claim if @mode is :game {
+    (@machine.marble_count() > marbles) == (ends_run and marbles < 9)
+      and @machine.marble_count() <= marbles + 1
+      and result.has(:earned_marble) == (ends_run and marbles < 9)
+  }
+
+  claim @has_won == (old @has_won or (ends_run and marbles == 9))
+
+  // In a game, a marble is added only when the last lamp of a run is lit.
+  claim if old @mode is :game and @machine.marble_count() > (old self).machine.marble_count() {
+    old @lamps + 1 >= (old self).lamp_count() and @lamps == 0
+  }
+
+  // Until then, each beat of a run counts.
+  claim if is_counting and not ends_run and result.first() is some(:beat(intake)) {
+    @lamps == lamps_after(old @lamps, intake)
+  }
+
+  // The lamps don't change between beats, or once the game is over.
+  claim if @mode is :game and not (is_beat and is_playing) { @lamps == old @lamps }
 
   // A pattern is credited only when the marbles have really juggled it, and never in a demo.
   claim every event in result {
@@ -182,33 +209,9 @@ pub fn Session.advance(edit self) -> List<Event> {
         and (@mode is :demo(_) or result.has(:credited(pattern))))
   }
 
-  // The beat is reported first, and only on the tick that starts it.
-  claim if old @mode is :game { result.is_empty() == (@machine.tick % ticks_per_beat != 0) }
-
-  // A clean run adds a marble, or with nine it wins the game. Nothing else does either.
-  claim if old @mode is :game {
-    (@machine.marble_count() > marbles) == (ends_run and marbles < 9)
-      and @machine.marble_count() <= marbles + 1
-      and result.has(:earned_marble) == (ends_run and marbles < 9)
-  }
-
-  claim @has_won == (old @has_won or (ends_run and marbles == 9))
-
-  // Until then, each beat of a run counts.
-  claim if is_counting and not ends_run and result.first() is some(:beat(intake)) {
-    @lamps == lamps_after(old @lamps, intake)
-  }
-
-  // The lamps don't change between beats, or once the game is over.
-  claim if old @mode is :game and (result.is_empty() or not is_playing) { @lamps == old @lamps }
-
-  // In a game, a marble is added only when the last lamp of a run is lit.
-  claim if old @mode is :game and @machine.marble_count() > (old self).machine.marble_count() {
-    old @lamps + 1 >= (old self).lamp_count() and @lamps == 0
-  }
-
   var events = List<Event>()
   if @machine.advance(@may_feed_next()) is some(intake) {
+    // The diary has to catch up with the machine before any other method is called.
     found = @diary.record(@machine.beat(), intake, @machine.in_play())
 
     // A clash shortens the row of lamps, and may end the game, so they're put out at once.
