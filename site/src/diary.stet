@@ -1,8 +1,8 @@
 // A record of the latest beats, from which patterns are read. A trip counts only once its marble is
 // safely back, so a pattern that ends in a clash is never credited.
 import ./history {
-  Beat, away_after, brings_back, can_follow, has_juggled, has_just_juggled, has_just_settled,
-  is_away, is_settled, trip_after, trip_from, trips_up_to,
+  Beat, brings_back, can_follow, has_juggled, has_just_juggled, has_just_settled, is_away,
+  is_settled, trip_from, trips_up_to,
 }
 import ./machine { Intake, Roller, top_exit }
 import ./pattern { Pattern, Trip, ends_in, longest_round, only_the_latest_count, recognize }
@@ -62,8 +62,8 @@ pub fn Diary.record(edit self, beat: Int, intake: Intake, in_play: Int) -> List<
   note_arrivals(edit @lines, intake)
   @lines.push(Line { beat, in_play, fate: if intake is :empty { :no_marble } else { :away } })
   @history = proof_only(@history + [Beat { intake, in_play }])
-  proof away_after(history_before, Beat { intake, in_play })
-  proof trip_after(history_before, Beat { intake, in_play })
+
+  // From here on, whatever is read from the lines is true of the marbles.
   prove are_true_to(@lines, @history)
 
   settled = count_settled(@lines)
@@ -76,7 +76,6 @@ pub fn Diary.record(edit self, beat: Int, intake: Intake, in_play: Int) -> List<
 
   var found = List<Pattern>()
   for last in already_read..settled {
-    invariant every pattern in found { has_just_juggled(@history, pattern) }
     invariant every end in skipped + already_read + 1..skipped + last + 1 {
       misses_none(found, @history, end)
     }
@@ -144,9 +143,7 @@ fn clean_trips(lines: [Line]) -> List<Trip> {
   claim result == trips_of(lines)
 
   var trips = List<Trip>()
-  for at, line in lines {
-    invariant trips == trips_of(lines[..at])
-
+  for line in lines {
     match line.fate {
       :no_marble => trips.push(0)
       :caught(marble) if not marble.has_spilled => trips.push(marble.exit)

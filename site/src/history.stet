@@ -86,19 +86,6 @@ pub spec fn has_just_juggled(history: [Beat], pattern: Pattern) -> Bool {
   }
 }
 
-pub proof fn trip_after(history: [Beat], latest: Beat) {
-  claim every beat: Int {
-    trip_from(history + [latest], beat)
-      == (if beat == history.size + 1 {
-        if latest.intake is :empty { some(Trip(0)) } else { none }
-      } else if latest.intake is :caught(marble) and marble.entered == beat {
-        if marble.has_spilled { none } else { some(Trip(marble.exit)) }
-      } else {
-        trip_from(history, beat)
-      })
-  }
-}
-
 pub proof fn away_after(history: [Beat], latest: Beat) {
   claim every beat: Int {
     is_away(history + [latest], beat)

@@ -44,7 +44,6 @@ pub fn Pattern.marbles(self) -> Int {
 pub fn Pattern.highest(self) -> Trip {
   claim @trips.has(result) and every trip in @trips { trip <= result }
 
-  proof first_is_longest(@trips)
   @trips[0]
 }
 
@@ -223,7 +222,6 @@ pub proof fn never_clashes(pattern: Pattern, first: Int, second: Int) {
   claim first + pattern.trip_on(first) != second + pattern.trip_on(second)
 
   size = pattern.trips.size
-  apart_either_way(pattern.trips, first.floor_mod(size), second.floor_mod(size))
   multiple_has_no_remainder(second.floor_div(size) - first.floor_div(size), size)
 }
 
@@ -231,7 +229,4 @@ pub proof fn never_clashes(pattern: Pattern, first: Int, second: Int) {
 pub proof fn only_the_latest_count(history: [Trip], kept: Int, pattern: Pattern, marbles: Int) {
   require kept >= 18
   claim ends_in(history.last_items(kept), pattern, marbles) == ends_in(history, pattern, marbles)
-
-  unfold ends_in(history, pattern, marbles)
-  unfold ends_in(history.last_items(kept), pattern, marbles)
 }

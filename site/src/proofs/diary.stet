@@ -23,8 +23,6 @@ proof fn settled_up_to(lines: [Line], history: [Beat], count: Int) {
   prove every beat in 1..=skipped + count { not is_away(history, beat) } by {
     prove beat <= skipped or lines[beat - skipped - 1].beat == beat
   }
-
-  prove count == lines.size or is_away(history, skipped + count + 1)
 }
 
 // The first lines give the same trips as the history does, as far back as they go.
@@ -40,6 +38,7 @@ proof fn same_trips(lines: [Line], history: [Beat], count: Int) {
   if count > 0 { same_trips(lines, history, count - 1) }
 }
 
+// A line that's read has at least two of the longest rounds behind it, or else the whole history.
 proof fn enough_is_kept(lines: [Line], history: [Beat], last: Int) {
   require are_true_to(lines, history) and 0 <= last < lines.size
   require lines.size == history.size or last + 1 >= 18

@@ -70,36 +70,16 @@ proof fn round_from_any_start(round: [Trip], start: Int) {
   require 0 <= start < round.size
   claim is_round(round) == is_round(started_at(round, start))
 
-  moved = started_at(round, start)
   back = wrapped(round.size - start, round.size)
   rotations_add_up(round, start, back, 0)
-  prove started_at(moved, back) == round
   if is_round(round) { stays_round(round, start) }
-  if is_round(moved) { stays_round(moved, back) }
 }
 
 proof fn stays_round(round: [Trip], start: Int) {
   require 0 <= start < round.size and is_round(round)
   claim is_round(started_at(round, start))
 
-  stays_apart(round, start)
   stays_shortest(round, start)
-}
-
-proof fn stays_apart(round: [Trip], start: Int) {
-  require 0 <= start < round.size and ends_apart(round)
-  claim ends_apart(started_at(round, start))
-
-  size = round.size
-  moved = started_at(round, start)
-  prove every later in 0..size {
-    every earlier in 0..later {
-      (later + moved[later] - earlier - moved[earlier]) % size != 0
-    }
-  } by {
-    apart_either_way(round, wrapped(start + later, size), wrapped(start + earlier, size))
-    one_round_more(later + moved[later] - earlier - moved[earlier], size)
-  }
 }
 
 proof fn stays_shortest(round: [Trip], start: Int) {
@@ -109,35 +89,14 @@ proof fn stays_shortest(round: [Trip], start: Int) {
   size = round.size
   moved = started_at(round, start)
   back = wrapped(size - start, size)
-  rotations_add_up(round, start, back, 0)
   prove every at in 1..size { started_at(moved, at) != moved } by {
     rotations_add_up(moved, at, back, wrapped(at + back, size))
-    rotations_add_up(moved, back, at, wrapped(at + back, size))
   }
-}
-
-proof fn apart_either_way(round: [Trip], first: Int, second: Int) {
-  require ends_apart(round) and 0 <= first < round.size and 0 <= second < round.size
-  claim first == second or (first + round[first] - second - round[second]) % round.size != 0
-}
-
-proof fn one_round_more(gap: Int, size: Int) {
-  require size > 0
-  claim (gap % size == 0) == ((gap - size) % size == 0)
 }
 
 proof fn multiple_has_no_remainder(rounds: Int, size: Int) {
   require size > 0
   claim (rounds * size) % size == 0
-}
-
-proof fn first_is_longest(trips: [Trip]) {
-  require is_highest_rotation(trips, trips)
-  claim every trip in trips { trip <= trips[0] }
-
-  prove every at in 0..trips.size { trips[at] <= trips[0] } by {
-    prove started_at(trips, at) <= trips and started_at(trips, at)[0] == trips[at]
-  }
 }
 
 proof fn round_is_rotation(round: [Trip], trips: [Trip]) {
@@ -147,8 +106,6 @@ proof fn round_is_rotation(round: [Trip], trips: [Trip]) {
   size = round.size
   prove every at in 0..size {
     if trips == started_at(round, at) { round == started_at(trips, wrapped(size - at, size)) }
-  } by {
-    rotations_add_up(round, at, wrapped(size - at, size), 0)
   }
 }
 
