@@ -119,6 +119,8 @@ pub fn Machine.aim(self) -> Roller? {
     (climbed - (aim.exit - 1) * ticks_per_exit).abs() <= ticks_per_exit / 2
   }
 
+  claim if result is some(aim) { aim.color == @riders[0].color and not aim.has_spilled }
+
   highest = try @riders.first()
   exit = try Exit.of(exit_beside(highest, @tick))
   Roller {
@@ -183,8 +185,19 @@ pub fn Machine.advance(edit self, may_feed: Bool) -> Intake? {
   // The machine never causes a clash by itself, whether by feeding a marble or by spilling one.
   claim (old self).is_clash_coming() or (arriving.size <= 1 and not @is_clash_coming())
 
-  // Only a press starts a trip that counts. Any other marble that's new on a ramp has spilled.
-  claim every roller in @rollers { (old @rollers).has(roller) or roller.has_spilled }
+  // Only a press starts a trip that counts. Any other marble that's new on a ramp has spilled down
+  // ramp 9, and only after the last moment at which it could have been tipped there.
+  claim every roller in @rollers {
+    (old @rollers).has(roller)
+      or (roller.has_spilled
+        and roller.exit == 9
+        and @tick - roller.entered * ticks_per_beat >= 8 * ticks_per_exit + ticks_per_exit / 2)
+  }
+
+  // A marble that's waiting takes the first beat that it may.
+  claim if result is some(:fed | :empty) {
+    (result is some(:fed)) == (may_feed and not (old @hopper).is_empty())
+  }
 
   // The history gets each beat just as it's reported.
   claim match result {

@@ -118,7 +118,11 @@ pub fn Session.cue(self) -> Trip? {
 }
 
 // The hopper leaves a pattern's own gaps empty.
-pub fn Session.may_feed_next(self) -> Bool { @cue_on(@machine.beat() + 1) != 0 }
+pub fn Session.may_feed_next(self) -> Bool {
+  claim if @mode is :game { result }
+
+  @cue_on(@machine.beat() + 1) != 0
+}
 
 pub fn Session.press(edit self) -> List<Event> {
   // A press tips the marble that the machine is aiming, unless this is a demo or the game is over.
