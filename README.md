@@ -42,40 +42,79 @@ These were decided here.
 - In a clash one marble gets in, and the rest are lost. A game starts with three marbles, is lost with
   one, and is won by a clean run with nine.
 - A run with n marbles needs 2n + 4 lamps. A catch lights one, an empty beat puts one out, and a clash
-  puts them all out. A new marble waits for an empty beat, and the next run waits for it.
-- A marble that nobody tips spills down ramp 9. It lights no lamp, and is part of no pattern.
-- A pattern's round is at most nine beats long, and has to use every marble in play. It needs two
-  rounds, and at least as many beats as its longest trip, with all of those marbles safely back.
+  puts them all out. A new marble waits for an empty beat, and the next run waits for it. The first
+  run waits for all three.
+- Once a game is over, its lamps stay as they are: all out if it was lost, and all lit if it was won.
+- A marble that nobody tips spills down ramp 9. It neither lights a lamp nor puts one out, and is
+  part of no pattern.
+- A pattern's round is at most nine beats long, and has to use every marble that's in play on its
+  last beat. It needs two rounds, and at least as many beats as its longest trip, with all of those
+  marbles safely back. It also waits for any marble that went in before them.
+- If several patterns end on the same beat, the one with the longest round is credited.
 - Lessons earn patterns, and demos don't.
 
 ## What's proved, and what's only tested
 
 These are proved for every input, in the files that are named.
 
-- A press moves only the highest marble, to the exit that it's nearest (machine.stet).
+**The machine** (machine.stet)
+
+- A press moves only the highest marble, to the exit that it's nearest. A marble gets onto a ramp in
+  no other way, except by spilling down ramp 9 once it's past the top exit.
 - A marble stays on its ramp until the very beat on which it's due, and no two marbles on the screw
-  went in on the same beat (machine.stet).
+  went in on the same beat. In a game, a waiting marble takes the first beat that no other needs.
 - There's a clash exactly when two or more marbles are due together. Turning the screw loses no marble
-  in any other way (machine.stet).
+  in any other way.
 - The rule behind the crossed-out exits is right: a press that it warns of sets up a clash, and one
   that it doesn't can't be the first to. The top exit is always safe, and the machine never starts a
-  clash by feeding or spilling a marble (machine.stet).
-- Only a catch of a marble that didn't spill lights a lamp, and a clash puts them all out (run.stet).
-  As a game's screw turns, a marble is added only when at most one lamp was still to be lit, and
-  there are never more than nine (session.stet).
-- A pattern is recognized in a list of trips only if the list ends with two whole rounds of it. Two
-  starts of one round never give two different patterns (pattern.stet).
+  clash by feeding or spilling a marble.
 
-The rest is only tested. That includes collecting the list of trips as marbles come home, that a
-pattern which has repeated does get recognized, from whichever start, and that every pattern in the
-book can be played. It also includes the lessons, the juggler's throws, saving, and all that the page
-draws and says. Tests check which notes are played, but nobody has listened to them.
+**A game** (run.stet, session.stet)
+
+- It starts with three marbles, and is over just when it's been won or is down to one. Until then,
+  every press reaches the machine.
+- On each beat the lamps change just as the rules above say. They never change between beats or
+  after the game is over, and their row is full only in a game that's been won.
+- The catch that lights a run's last lamp always adds one marble, or wins the game if there are nine.
+  Nothing else adds a marble or wins, and there are never more than nine.
+
+**Patterns** (pattern.stet, diary.stet, session.stet)
+
+- Every start of a round gives the same pattern, or else none of them is a pattern. No two trips of a
+  pattern ever end on the same beat, however long it's juggled.
+- A pattern is credited only if the marbles really took its trips, for as long as the rules ask, with
+  no clash or spill among them. A demo credits nothing.
+- Every pattern that they do juggle, from whichever start, is listed on the beat when the last marble
+  that it waits for is back, unless a longer round is listed in its place. It stays listed, and in a
+  game or a lesson the player is credited when it's first listed.
+
+What the marbles really did is a history of the intake, which the machine keeps for proofs alone.
+history.stet has the words in which the claims read it.
+
+**Where the proofs stop.** They cover one session, from the ticks and presses that it's given to the
+events that it returns. They say nothing about a call that panics or never ends. Indexes, sums, a
+lesson's limit of nine marbles, and that a returning marble has a line in the diary are checked at run
+time wherever the compiler couldn't prove them.
+
+**Only tested.**
+
+- Turning time, keys and taps into ticks and presses, and all that the page draws and says.
+- Putting a credited pattern in the book, naming it and saving it.
+- The count of clashes, the best score, the order of a session's patterns, and that a pattern which
+  goes on is announced only once.
+- That a game can be won, and that every pattern in the book can be played.
+- A lesson's cues, lamps and slips, a demo's presses, and the juggler's throws.
+- Which notes are played. Nobody has listened to them.
+
+model.tests also plays generated games on both the real session and a plain model of the rules, and
+compares them after every beat.
 
 ## The code
 
 It's all in site/src. These files have no vars or views.
 
-- machine, run, diary, pattern and session are the rules.
+- machine, run, diary, pattern and session are the rules. history and proofs/ are only for their
+  claims.
 - names, coach, pace and tune decide what's said and heard, and how fast.
 - layout, juggling and point are geometry.
 
