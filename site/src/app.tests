@@ -170,6 +170,14 @@ test "the page fits a small phone and a laptop, with the machine and its button 
   }
 }
 
+test "on a small phone that is held sideways, the button doesn't cover the machine" {
+  set_time_limit(120s)
+  tab = start_game()
+  tab.resize(667, 375)
+  machine = tab.bounding_box(css(".machine"))
+  expect not machine.overlaps(tab.bounding_box("Tip")) and machine.y + machine.height <= 375.0
+}
+
 test "random use never breaks the page" {
   set_time_limit(120s)
   open_page().run_random_steps(60)
