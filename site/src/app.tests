@@ -158,16 +158,28 @@ test "the game pauses when its tab is left" {
   expect tab.is_visible("Paused")
 }
 
-test "the page fits a small phone and a laptop, with the machine and its button both in view" {
+test "in a window of any shape, the machine and its button are both whole and in view" {
   set_time_limit(120s)
   tab = start_game()
-  for (width, height) in [(320, 640), (390, 720), (800, 600), (1280, 720)] {
-    tab.resize(width, height)
-    machine = tab.bounding_box(css(".machine"))
-    button = tab.bounding_box("Tip")
-    expect not tab.overflows_horizontally(css("html")) and not machine.overlaps(button)
-    expect max(machine.y + machine.height, button.y + button.height) <= F64(height)
+  tab.click("Pause")
+
+  // The layout changes at a width of 760 and at a height of 600.
+  var misfits = List<(Int, Int)>()
+  for width in [320, 390, 480, 568, 667, 760, 761, 800, 1280] {
+    for height in [320, 375, 480, 600, 601, 640, 720, 1000] {
+      tab.resize(width, height)
+      machine = tab.bounding_box(css(".machine"))
+      button = tab.bounding_box("Tip")
+      if tab.overflows_horizontally(css("html"))
+          or machine.overlaps(button)
+          or min(machine.width, machine.height) < 160.0
+          or max(machine.y + machine.height, button.y + button.height) > F64(height) {
+        misfits.push((width, height))
+      }
+    }
   }
+
+  expect misfits == []
 }
 
 test "on a small phone that is held sideways, the button doesn't cover the machine" {
