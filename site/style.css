@@ -89,4 +89,24 @@ dialog hgroup p { color: var(--faint); }
     gap: 4px 8px;
     height: auto;
   }
+
+  /* The machine has to fit between the toolbar and the buttons. */
+  .workbench { width: 100%; aspect-ratio: 820 / 696; max-height: calc(100dvh - 148px); }
+}
+
+/* A small phone that is held sideways has the rest beside the machine too. */
+@media (max-height: 600px) and (560px <= width <= 760px) {
+  .page { max-width: none; }
+
+  main {
+    grid-template:
+      "machine stage" max(100px, 100dvh - 280px)
+      "machine advice" auto
+      "machine figures" auto
+      "machine timeline" auto
+      "machine buttons" auto / minmax(0, 1fr) minmax(0, 1fr);
+    margin-top: 4px;
+  }
+
+  .workbench { position: sticky; top: 0; aspect-ratio: auto; height: calc(100dvh - 76px); max-height: none; }
 }

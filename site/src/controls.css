@@ -44,5 +44,10 @@ kbd { padding: 1px 7px; border: 1px solid #3a1d0c66; color: inherit; background:
   .advice { grid-area: advice; padding: 6px 10px; font-size: 0.9rem; }
   .figures { grid-area: figures; }
   dd { font-size: 1rem; }
-  .buttons { grid-area: buttons; position: sticky; bottom: 0; padding: 4px 0 10px; background: var(--wall); }
+  .buttons { grid-area: buttons; }
+}
+
+/* Where the page scrolls, the buttons stay in view. */
+@media (max-width: 760px), (max-height: 600px) {
+  .buttons { position: sticky; bottom: 0; padding: 4px 0 10px; background: var(--wall); }
 }
