@@ -138,3 +138,14 @@ test "a demo carries on behind the help" {
   press_all(tab, "? escape")
   expect not tab.is_visible("Paused")
 }
+
+test "a turn by hand that was cut short doesn't carry a later press past the exit that's lit" {
+  tab = start_game()
+  tab.click("By hand")
+  press_all(tab, "right right right right right p")
+  tab.click("Steady")
+  tab.click("Resume")
+  expect tab.texts(css(".exit.current text")) == ["3"]
+  tab.press("space")
+  expect tab.texts(css(".timeline .digit")) == ["3", "·"]
+}
