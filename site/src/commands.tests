@@ -149,3 +149,50 @@ test "a turn by hand that was cut short doesn't carry a later press past the exi
   tab.press("space")
   expect tab.texts(css(".timeline .digit")) == ["3", "·"]
 }
+
+type Control = turn | tip | pause | by_hand | timed | moment
+
+test "however the controls are mixed, only a turn by hand moves the screw at a stroke" (
+  controls: [Control; 16],
+) {
+  set_time_limit(120s)
+  tab = start_game()
+  tab.click("By hand")
+  press_all(tab, "right right right right")
+
+  var is_by_hand = true
+  for control in controls {
+    (position, lit, rolled) =
+      (screw_position(tab), tab.texts(css(".exit.current text")), rolling(tab))
+    was_paused = tab.is_visible("Paused")
+    match control {
+      :turn => tab.press("right")
+      :tip => tab.press("space")
+      :pause => tab.press("p")
+      :by_hand => tab.click("By hand")
+      :timed => tab.click("Steady")
+      :moment => wait(100ms)
+    }
+
+    if control is :by_hand | :timed { is_by_hand = control == :by_hand }
+    may_move = if control == :moment {
+      not was_paused
+    } else {
+      is_by_hand and control is :turn | :tip
+    }
+
+    if not may_move { expect screw_position(tab) == position }
+
+    // At a timed pace, a press tips one marble just if an exit is lit, and at that exit.
+    if control == :tip and not is_by_hand and not was_paused {
+      expect rolling(tab) == rolled + lit.size
+      if not lit.is_empty() { expect latest_exit(tab) == lit.first() }
+    }
+  }
+}
+
+fn screw_position(tab: BrowserTab) -> Text? { tab.attribute(css(".timeline > g"), "transform") }
+
+fn latest_exit(tab: BrowserTab) -> Text? {
+  tab.texts(css(".timeline .digit")).last_where(digit => digit != "·" and digit != "0")
+}
