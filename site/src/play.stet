@@ -81,9 +81,10 @@ pub fn turn_by_hand() {
   @hand_ticks = ticks_per_exit - @session.machine.tick % ticks_per_exit
 }
 
-// A quick player needn't wait for the screw to stop before the next move.
+// A quick player needn't wait for the screw to stop before the next move. Once the screw is
+// turning by itself, a press means the exit that's lit.
 fn finish_hand_turn() {
-  while @hand_ticks > 0 { tick() }
+  while @hand_ticks > 0 and @is_by_hand { tick() }
 }
 
 fn tick() {
