@@ -28,3 +28,28 @@ test "the coach says how many marbles a clash of three has cost" {
   expect game.most_in_play == 4 and game.machine.marble_count() == 2
   expect advise(game, false).text == "Clash! 2 marbles are lost. Let the crossed-out exits go by."
 }
+
+// Each game is clean up to a beat, which is early, in its middle or just before it's won.
+test "whenever the coach counts marbles, it counts them rightly" (offsets: [u8; 8]) {
+  set_time_limit(120s)
+  for clean_beats in [0, 20, 50, 133] {
+    var marbles = first_marbles, lost = 0
+    _ = play(
+      clean_beats + 20,
+      beat => offsets.get(beat - clean_beats - 1).map(offset => 2 + Int(offset) % 8),
+      game => {
+        if game.machine.marble_count() < marbles { lost = marbles - game.machine.marble_count() }
+        marbles = game.machine.marble_count()
+
+        text = advise(game, false).text
+        if text.contains("nine") { expect game.machine.in_play() == 9 }
+        if text.contains("lost") {
+          expect text.contains(if lost == 1 { "A marble is" } else { "{lost} marbles are" })
+        }
+
+        if text.contains("One marble") { expect marbles == 1 }
+        if text.contains("A new marble") { expect not game.machine.hopper.is_empty() }
+      },
+    )
+  }
+}
