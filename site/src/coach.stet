@@ -31,12 +31,17 @@ fn advise_player(session: Session) -> Advice {
   machine = session.machine
   marbles = machine.marble_count()
   if session.has_won {
+    if marbles < most_marbles {
+      return good("You had already won, so a clash doesn't count.")
+    }
+
     return good("All nine marbles are in play, and there's no room for more.")
   }
 
   if session.has_lost() { return bad("One marble isn't juggling.") }
-  if has_just_clashed(session) {
-    return bad("Clash! A marble is lost. Let the crossed-out exits go by.")
+  if marbles_just_lost(session) is some(lost) {
+    loss = if lost == 1 { "A marble is" } else { "{lost} marbles are" }
+    return bad("Clash! {loss} lost. Let the crossed-out exits go by.")
   }
 
   if machine.is_clash_coming() { return bad("Two marbles are heading for the same beat!") }
@@ -80,9 +85,15 @@ fn advise_pupil(session: Session, pattern: Pattern) -> Advice {
   Advice { text: "Tip each marble at the starred exit until every lamp is lit.{hint}", exit }
 }
 
-fn has_just_clashed(session: Session) -> Bool {
-  since = session.machine.beat() - beats_of_regret
-  session.diary.lines.any(line => line.fate is :clashed(marble) and marble.due() > since)
+// What the latest clash cost, if it's still being talked about. One of its marbles got in.
+fn marbles_just_lost(session: Session) -> Int? {
+  arrivals = session.diary.lines.filter_map(line => {
+    if line.fate is :clashed(marble) { marble.due() } else { none }
+  })
+
+  latest = try arrivals.max()
+  if latest <= session.machine.beat() - beats_of_regret { return none }
+  arrivals.count(beat => beat == latest) - 1
 }
 
 // A marble that is one beat behind another is two exits below it, so both are due out at once.
