@@ -118,6 +118,14 @@ test "each exit chimes its own note, until the page is muted" {
   expect Speaker.chimes[3..] == [329.6]
 }
 
+test "turning the sound on is enough to hear the opening demo" (by_key: Bool) {
+  tab = open_page()
+  tab.store(:local, "preferences", `{"is_sound_on": false}`)
+  if by_key { tab.press("m") } else { tab.click("Unmute") }
+  wait(5s)
+  expect tab.is_visible("Mute") and not Speaker.chimes.is_empty()
+}
+
 test "the key that turns the screw by hand does nothing at any other pace" {
   tab = start_game()
   wait_for_exit(tab, "3")
