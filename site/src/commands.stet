@@ -2,6 +2,7 @@
 import widgets/shortcuts { Command }
 import ./play
 import ./preferences
+import ./speaker { Speaker }
 
 pub type Action = tip | turn | pause | new_game | sound | book | help
 pub type Sheet = book | help
@@ -33,7 +34,10 @@ pub fn run(action: Action) {
     :turn => play.turn_by_hand()
     :pause => play.toggle_pause()
     :new_game => play.start_game()
-    :sound => preferences.toggle_sound()
+    :sound => {
+      Speaker.wake()
+      preferences.toggle_sound()
+    }
     :book => open(:book)
     :help => open(:help)
   }
