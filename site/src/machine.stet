@@ -95,6 +95,10 @@ pub fn Machine.would_clash(self, exit: Exit) -> Bool {
 
 // Whether two marbles are on their way to the same beat.
 pub fn Machine.is_clash_coming(self) -> Bool {
+  claim result == any later in 0..@rollers.size {
+    any earlier in 0..later { @rollers[earlier].due() == @rollers[later].due() }
+  }
+
   @rollers.any(roller => @rollers.count(other => other.due() == roller.due()) > 1)
 }
 
@@ -176,6 +180,11 @@ pub fn Machine.advance(edit self, may_feed: Bool) -> Intake? {
 
   // No marble is lost except in a clash, and none appears from nowhere.
   claim @marble_count() == (old self).marble_count() - max(arriving.size - 1, 0)
+
+  // The marble that gets in is the one that came back, or the first of those that clashed.
+  claim if arriving.first() is some(first) {
+    @riders.last() == Rider { color: first.color, entered: @beat() }
+  }
 
   // A marble stays on its ramp, with its trip unchanged, until the very beat on which it's due.
   claim every roller in old @rollers {

@@ -134,7 +134,8 @@ pub fn Session.press(edit self) -> List<Event> {
     result.is_empty() and identical(self, old self)
   }
 
-  // It earns nothing by itself.
+  // It takes no time, and earns nothing by itself.
+  claim @machine.tick == (old @machine).tick
   claim identical(self, Session { ..old self, machine: @machine, slip: @slip })
   claim @machine.marble_count() == (old @machine).marble_count()
   claim @machine.history == (old @machine).history
@@ -170,6 +171,16 @@ pub fn Session.advance(edit self) -> List<Event> {
   claim if @mode is :game {
     @machine.tick == (old @machine).tick + 1
       and result.is_empty() == (@machine.tick % ticks_per_beat != 0)
+  }
+
+  // Only a demo tips a marble for the player.
+  claim every roller in @machine.rollers {
+    @mode is :demo(_) or roller.has_spilled or (old @machine).rollers.has(roller)
+  }
+
+  // A game never lets a beat go empty while a marble is waiting.
+  claim if @mode is :game and result.first() is some(:beat(:empty)) {
+    (old @machine).hopper.is_empty()
   }
 
   // A clean run adds a marble, or with nine it wins the game. Nothing else does either.
