@@ -6,12 +6,19 @@ import ./help { Help }
 import ./machine_view { MachinePicture }
 import ./notices { Paused, Result }
 import ./play
+import ./progress
+import ./session { Session }
 import ./speaker { Speaker, WebAudio }
 import ./stage { Stage }
 import ./timeline { Timeline }
 import ./toolbar { Toolbar }
 
 with Speaker = WebAudio {}
+
+// No pattern goes in the book unless a session has credited it.
+claim before progress.add_pattern(added) {
+  any Session.advance(_) returned events { events.has(:credited(added)) }
+}
 
 view Page() {
   <div class="page" on.keydown={commands.hear(event)}>

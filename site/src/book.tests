@@ -129,3 +129,25 @@ test "the rosette isn't passed on to a pattern that was already in the book" {
   tip_at(tab, "423423423")
   expect tab.texts(css(".placard")) == ["The W 423"] and not tab.is_visible("New in your book!")
 }
+
+test "a find doesn't erase what another tab has just saved" {
+  tab = start_game()
+  tip_at(tab, "333")
+  tab.store(:local, "progress", `{"found": ["53"], "most_marbles": 6}`, is_heard: false)
+  tip_at(tab, "3333")
+  tab.reload()
+  tab.click("Play")
+  expect juggled(tab) == ["The Cascade", "The Half Shower"] and figures(tab).last() == "6"
+}
+
+test "a find that can't be saved is reported, and is saved along with the next one" {
+  tab = start_game()
+  tab.set_storage_full(true)
+  tip_at(tab, "3333333")
+  expect tab.is_visible("Your changes couldn't be saved on this device.")
+
+  tab.set_storage_full(false)
+  tip_at(tab, "423423423")
+  tab.reload()
+  expect juggled(tab) == ["The Cascade", "The W"]
+}

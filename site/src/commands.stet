@@ -10,7 +10,8 @@ pub type Sheet = book | help
 pub var open_sheet: Sheet? = none
 var listener = shortcuts.Listener()
 
-pub const all: List<Command<Action>> = [
+// As a const, this list's keys would have to be proved valid for the claim in app.stet.
+pub live all: List<Command<Action>> = [
   Command { id: :tip, label: "Tip the highest marble", keys: "space" },
   Command { id: :turn, label: "Turn the screw, when the pace is By hand", keys: "right" },
   Command { id: :pause, label: "Pause", keys: "p" },
@@ -21,7 +22,7 @@ pub const all: List<Command<Action>> = [
 ]
 
 // While there's nothing to tip, Space is left to press whichever button has the focus.
-live available = all.filter(command => command.id != :tip or play.session.takes_presses())
+live available = @all.filter(command => command.id != :tip or play.session.takes_presses())
 
 pub fn hear(key: KeyEvent) {
   action = @listener.press(key, @available) else return

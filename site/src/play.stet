@@ -93,6 +93,11 @@ fn tick() {
 }
 
 fn react(events: [Event]) {
+  // Every pattern that's credited is handed to the book.
+  claim every event in events {
+    if event is :credited(pattern) { progress.add_pattern(pattern) called }
+  }
+
   for event in events {
     if preferences.is_sound_on {
       for note in notes_for(event) { Speaker.play(note) }
