@@ -137,6 +137,15 @@ test "a marble that is carried past its exit is a slip, even at the top" {
   }
 }
 
+test "a press that's too late is a slip, even before the screw has moved on" {
+  // No lesson that a player can reach allows this. In 744, the first 4 is stuck behind the 7.
+  var lesson = Session.lesson(parsed("744"))
+  while lesson.machine.aim()?.exit != 7 { _ = lesson.advance() }
+  expect not lesson.press().has(:slipped) and lesson.machine.aim()?.exit == 5
+  expect lesson.press().has(:slipped)
+  expect lesson.slip?.wanted == 4 and lesson.slip?.was_early == false
+}
+
 test "a game that is over keeps its result, and takes no more presses" {
   var session = Session.game()
   _ = play(edit session, 200, (machine, aim) => aim.exit == machine.marble_count())
