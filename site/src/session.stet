@@ -360,7 +360,7 @@ fn Session.follow_cues(edit self) -> List<Event> {
 
   var events = List<Event>()
   while @machine.tick % ticks_per_exit == 0 and @machine.aim() is some(aim) and aim.exit == @cue() {
-    events.push(:tipped(@machine.tip() else break))
+    events.push(:tipped(@machine.tip() else panic("the aimed marble has gone")))
   }
 
   events
