@@ -11,6 +11,20 @@ come back on the same beat. Repeat a pattern, and a little juggler names it and 
 
 It's written in Stet, whose pages are experimental. It has been tried only in Chromium.
 
+## Questions for the owner
+
+SPEC.md doesn't settle these, so each is as it was built.
+
+- **Should the top exit be enough to win?** With five marbles or more, sending every one to exit 9
+  gains lamps faster than the empty beats put them out, and wins with no risk. An empty beat could
+  cost more as marbles are added.
+- **Should a run count while a clash is on its way?** It does, so a game can be won "with 0 clashes"
+  and then show one. The last lamp could wait until no clash is coming.
+- **Should New game ask first?** One press of N, which is next to M and B, ends a game for good, even
+  one that's waiting behind a lesson. So does a reload. It could ask, and a game could be saved.
+- **May two patterns share a made-up name?** There are 437 names, and 603 and 9780 are both The Plucky
+  Cricket. Longer names would tell them apart, but would rename what players have found.
+
 ## Playing
 
 Press **Play**, and then tip with **Space**, the big button or a tap on the machine. Start by tipping
@@ -60,11 +74,12 @@ These are proved for every input, in the files that are named.
 **The machine** (machine.stet)
 
 - A press moves only the highest marble, to the exit that it's nearest. A marble gets onto a ramp in
-  no other way, except by spilling down ramp 9 once it's past the top exit.
+  no other way, except by spilling down ramp 9 once it's past the top exit. Only a demo presses for
+  the player.
 - A marble stays on its ramp until the very beat on which it's due, and no two marbles on the screw
   went in on the same beat. In a game, a waiting marble takes the first beat that no other needs.
-- There's a clash exactly when two or more marbles are due together. Turning the screw loses no marble
-  in any other way.
+- There's a clash exactly when two or more marbles are due together, and one of them gets in. Turning
+  the screw loses no marble in any other way.
 - The rule behind the crossed-out exits is right: a press that it warns of sets up a clash, and one
   that it doesn't can't be the first to. The top exit is always safe, and the machine never starts a
   clash by feeding or spilling a marble.
@@ -88,22 +103,27 @@ These are proved for every input, in the files that are named.
   that it waits for is back, unless a longer round is listed in its place. It stays listed, and in a
   game or a lesson the player is credited when it's first listed.
 
+**The book** (app.stet, play.stet)
+
+- The page adds a pattern to the book only if a session has credited it, and passes on every credit
+  in the events that it reacts to. These two rest on Stet's experimental model of a page.
+
 What the marbles really did is a history of the intake, which the machine keeps for proofs alone.
 history.stet has the words in which the claims read it.
 
-**Where the proofs stop.** They cover one session, from the ticks and presses that it's given to the
-events that it returns. They say nothing about a call that panics or never ends. Indexes, sums, a
-lesson's limit of nine marbles, and that a returning marble has a line in the diary are checked at run
-time wherever the compiler couldn't prove them.
+**Where the proofs stop.** Apart from the book's, they cover one session, from the ticks and presses
+that it's given to the events that it returns. They say nothing about a call that panics or never
+ends. Indexes, sums, a lesson's limit of nine marbles, and that a returning marble has a line in the
+diary are checked at run time wherever the compiler couldn't prove them.
 
 **Only tested.**
 
 - Turning time, keys and taps into ticks and presses, and all that the page draws and says.
-- Putting a credited pattern in the book, naming it and saving it.
+- That the page reacts to every event, and how the book saves, lists and names its patterns.
 - The count of clashes, the best score, the order of a session's patterns, and that a pattern which
   goes on is announced only once.
 - That a game can be won, and that every pattern in the book can be played.
-- A lesson's cues, lamps and slips, a demo's presses, and the juggler's throws.
+- A lesson's cues, lamps, slips and fresh starts, a demo's presses, and the juggler's throws.
 - Which notes are played. Nobody has listened to them.
 
 model.tests also plays generated games on both the real session and a plain model of the rules, and

@@ -3,8 +3,9 @@ import ./machine { Intake }
 
 pub fn lamps_needed(marbles: Int) -> Int { 2 * marbles + 4 }
 
-// The lamps that are lit after a beat. An empty beat costs one, since otherwise a player could send
-// every marble up to the top exit, which is always safe, and would never need to fill a gap.
+// The lamps that are lit after a beat. An empty beat costs one, so with up to four marbles a player
+// gets nowhere by sending them all to the top exit, which is always safe. With more, it's just
+// slow.
 pub fn lamps_after(lit: Int, intake: Intake) -> Int {
   require lit >= 0
   claim 0 <= result <= lit + 1
