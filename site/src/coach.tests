@@ -1,4 +1,9 @@
+import test_tabs { BrowserTab, css, wait }
 import ./machine { ticks_per_beat }
+import ./playing { Ear, advice, figures, start_game, tip_at, wait_for_exit }
+import ./speaker { Speaker }
+
+const opening_advice = "Tip each marble as it reaches exit 3. That's one press on every beat."
 
 // Plays a game in which `wanted` chooses each exit from the beat on which the marble went in, or
 // else leaves it to the exit that fills every beat. `look` sees the game after each beat.
@@ -52,4 +57,56 @@ test "whenever the coach counts marbles, it counts them rightly" (offsets: [u8; 
       },
     )
   }
+}
+
+fn star(tab: BrowserTab) -> Text {
+  tab.attribute(css(".cue"), "data-exit") else panic("the star isn't on an exit")
+}
+
+test "the coach follows a marble that has gone past exit 3" with test_tabs, Speaker = Ear {} {
+  tab = start_game()
+  wait_for_exit(tab, "5")
+  expect advice(tab) == "Tip this marble at exit 5." and star(tab) == "5"
+
+  wait(300ms)  // The marble is now about level with the exit.
+  tab.click("Tip")
+  expect tab.texts(css(".exit.current text")) == ["3"]
+  expect advice(tab) == opening_advice and star(tab) == "3"
+}
+
+test "the coach steers round exit 3 while it's crossed out" with test_tabs, Speaker = Ear {} {
+  tab = start_game()
+  tip_at(tab, "4")
+  expect tab.texts(css(".exit.booked text")) == ["3"]
+  expect advice(tab) == "Tip this marble at exit 4." and star(tab) == "4"
+
+  for exit in "44333".chars {
+    expect star(tab) == "{exit}"
+    tip_at(tab, star(tab))
+  }
+
+  // The timeline has a digit for each beat so far.
+  while tab.count(css(".timeline .digit")) < 10 {
+    expect tab.count(css(".placard")) == 0 and star(tab) == "3"
+    if tab.texts(css(".exit.current text")) == ["3"] { tab.click("Tip") }
+    wait(100ms)
+  }
+
+  expect tab.texts(css(".placard")) == ["The Cascade 3"] and figures(tab).first() == "3 of 9"
+}
+
+test "the coach makes room for a new marble without a clash" with test_tabs, Speaker = Ear {} {
+  set_time_limit(120s)
+  tab = start_game()
+  tip_at(tab, "333333333333")
+  wait(500ms)
+  expect tab.count(css(".timeline .digit")) == 13
+  expect advice(tab) == "A new marble is waiting for an empty beat. Move up to exit 4 to make one."
+
+  tip_at(tab, "5")
+  expect tab.texts(css(".exit.booked text")).has("4")
+  expect advice(tab) == "Tip this marble at exit 5." and star(tab) == "5"
+
+  tip_at(tab, "55")
+  expect figures(tab).first() == "4 of 9" and tab.count(css(".coming.clash")) == 0
 }
