@@ -13,6 +13,14 @@ pub data Advice { text: Text, tone: Tone = :plain, exit: Exit? = none }
 const beats_of_regret = 3
 
 pub fn advise(session: Session, is_by_hand: Bool) -> Advice {
+  spec machine = session.machine
+
+  // In a game, the star is never on an exit that the highest marble has passed, or that would
+  // clash.
+  claim if session.mode is :game and result.exit is some(starred) {
+    not machine.would_clash(starred) and (if machine.aim() is some(aim) { aim.exit <= starred })
+  }
+
   if is_by_hand and session.machine.tick == 0 {
     return plain("The screw is waiting for you. Each turn lifts the marbles by one exit.")
   }

@@ -1,19 +1,22 @@
 import test_tabs { BrowserTab, css, wait }
-import ./machine { ticks_per_beat }
+import ./machine { ticks_per_beat, ticks_per_exit }
 import ./playing { Ear, advice, figures, start_game, tip_at, wait_for_exit }
 import ./speaker { Speaker }
 
 const opening_advice = "Tip each marble as it reaches exit 3. That's one press on every beat."
 
 // Plays a game in which `wanted` chooses each exit from the beat on which the marble went in, or
-// else leaves it to the exit that fills every beat. `look` sees the game after each beat.
+// else leaves it to the exit that fills every beat. `look` sees the game after each press, and
+// whenever a beat starts or another exit lights up.
 fn play(beats: Int, wanted: fn(Int) -> Int?, look: fn(Session)) -> Session {
   var game = Session.game()
   for _ in 0..beats * ticks_per_beat {
-    if not game.advance().is_empty() { look(game) }
+    _ = game.advance()
+    if game.machine.tick % (ticks_per_exit / 2) == 0 { look(game) }
     while game.takes_presses() and game.machine.aim() is some(aim) {
       if aim.exit < (wanted(aim.entered) else game.machine.marble_count()) { break }
       _ = game.press()
+      look(game)
     }
   }
 
@@ -54,6 +57,40 @@ test "whenever the coach counts marbles, it counts them rightly" (offsets: [u8; 
 
         if text.contains("One marble") { expect marbles == 1 }
         if text.contains("A new marble") { expect not game.machine.hopper.is_empty() }
+      },
+    )
+  }
+}
+
+// "Tip by exit 9" sets a limit, and "Exit 4 fills every beat" states a fact, so neither counts.
+fn exit_to_take(text: Str) -> Int? {
+  (before, some(after)) = text.cut_text(" exit ") else return none
+  if before.ends_with(" by") { none } else { after[0].to_digit(10) }
+}
+
+// Tries it: waits for the highest marble to reach the exit, and tips it there.
+fn can_be_obeyed(take game: Session, exit: Int) -> Bool {
+  if game.machine.riders.is_empty() { return true }
+  while (game.machine.aim()?.exit else 0) < exit { _ = game.advance() }
+  game.press().first() is some(:tipped(marble))
+    and marble.exit == exit
+    and not game.machine.is_clash_coming()
+}
+
+// An offset of 8 lets a marble spill.
+test "whatever exit the coach tells the player to take, they can take it safely" (
+  offsets: [u8; 8],
+) {
+  set_time_limit(120s)
+  for clean_beats in [0, 10, 26, 50] {
+    _ = play(
+      clean_beats + 16,
+      beat => offsets.get(beat - clean_beats - 1).map(offset => 2 + Int(offset) % 9),
+      game => {
+        told = advise(game, false)
+        named = exit_to_take(told.text)
+        expect told.exit.map(exit => Int(exit)) == named
+        if named is some(exit) { expect can_be_obeyed(game, exit) }
       },
     )
   }
