@@ -66,6 +66,9 @@ These were decided here.
   marbles safely back. It also waits for any marble that went in before them.
 - If several patterns end on the same beat, the one with the longest round is credited.
 - Lessons earn patterns, and demos don't.
+- The coach advises exit 3 at the start, and moving up to make room for a new marble. While the
+  highest marble has passed that exit or would clash there, it says "Tip this marble at exit N."
+  instead, and stars N, the lowest exit above the usual one that's neither passed nor crossed out.
 
 ## What's proved, and what's only tested
 
@@ -102,6 +105,12 @@ These are proved for every input, in the files that are named.
 - Every pattern that they do juggle, from whichever start, is listed on the beat when the last marble
   that it waits for is back, unless a longer round is listed in its place. It stays listed, and in a
   game or a lesson the player is credited when it's first listed.
+
+**The coach** (coach.stet)
+
+- In a game, the star is never on an exit that the highest marble has passed or that would clash.
+  It's on the lowest exit that will do, from the one that fills every beat upward. Which advice is
+  given, and that its words name the starred exit, are only tested.
 
 **The book** (app.stet, play.stet)
 

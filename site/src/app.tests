@@ -25,11 +25,11 @@ test "the ramps have a stud for each of their beats" {
   expect open_page().count(css(".stud")) == 1 + 2 + 2 + 3 + 3 + 4 + 4 + 5
 }
 
-test "the coach's star is taken off an exit that would clash" {
+test "the coach's star moves up from an exit that would clash" {
   tab = start_game()
   expect tab.attribute(css(".cue"), "data-exit") == "3"
   tip_at(tab, "4")
-  expect tab.count(css(".cue")) == 0
+  expect tab.attribute(css(".cue"), "data-exit") == "4"
 }
 
 test "the timeline shows each trip's number, the beats that are taken, and where a press would go" {

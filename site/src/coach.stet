@@ -1,5 +1,5 @@
 // The one piece of advice that matters most at this moment.
-import ./machine { Exit, top_exit }
+import ./machine { Exit, Machine, top_exit }
 import ./names { name_of }
 import ./pattern { Pattern }
 import ./session { Session, first_marbles, most_marbles }
@@ -19,6 +19,18 @@ pub fn advise(session: Session, is_by_hand: Bool) -> Advice {
   // clash.
   claim if session.mode is :game and result.exit is some(starred) {
     not machine.would_clash(starred) and (if machine.aim() is some(aim) { aim.exit <= starred })
+  }
+
+  // It's on the exit that fills every beat, or else on the lowest one above that will do.
+  claim if session.mode is :game and result.exit is some(starred) {
+    starred >= machine.marble_count() and every lower in machine.marble_count()..starred {
+      machine.would_clash(lower) or (machine.aim() is some(aim) and aim.exit > lower)
+    }
+  }
+
+  // While a marble is waiting to go in, only a warning takes the star away.
+  claim if session.mode is :game and machine.tick > 0 and not machine.hopper.is_empty() {
+    result.exit is not none or result.tone == :bad
   }
 
   if is_by_hand and session.machine.tick == 0 {
@@ -58,19 +70,24 @@ fn advise_player(session: Session) -> Advice {
   }
 
   if marbles == first_marbles and session.patterns.is_empty() {
-    return Advice {
-      text: "Tip each marble as it reaches exit 3. That's one press on every beat.",
-      exit: 3,
-    }
+    text = "Tip each marble as it reaches exit 3. That's one press on every beat."
+    return steer(machine, 3, plain(text))
   }
 
   if not machine.hopper.is_empty() {
     text = "A new marble is waiting for an empty beat. Move up to exit {marbles} to make one."
-    return Advice { text, tone: :good, exit: Exit.of(marbles) }
+    return steer(machine, marbles, good(text))
   }
 
   if marbles == most_marbles { return plain("That's all nine! Light every lamp to finish.") }
   plain("Exit {marbles} fills every beat. Mix in higher and lower ones to find new patterns.")
+}
+
+// Stars the usual exit, unless the highest marble can't take it and has to be sent higher.
+fn steer(machine: Machine, usual_exit: Exit, usual: Advice) -> Advice {
+  exit = machine.first_open_exit(usual_exit)
+  if exit == usual_exit { return Advice { ..usual, exit } }
+  Advice { text: "Tip this marble at exit {exit}.", exit }
 }
 
 fn advise_pupil(session: Session, pattern: Pattern) -> Advice {

@@ -93,6 +93,21 @@ pub fn Machine.would_clash(self, exit: Exit) -> Bool {
   @riders.first() is some(highest) and @is_booked(highest.entered + exit)
 }
 
+// Whether it's too late to tip the highest marble at an exit.
+pub fn Machine.has_passed(self, exit: Exit) -> Bool { @aim() is some(aim) and aim.exit > exit }
+
+// The lowest exit, from this one up, that the highest marble can still take without a clash.
+pub fn Machine.first_open_exit(self, from: Exit) -> Exit {
+  claim result >= from and not @has_passed(result) and not @would_clash(result)
+  claim every lower in from..result { @has_passed(lower) or @would_clash(lower) }
+
+  for exit in from..top_exit {
+    if not @has_passed(exit) and not @would_clash(exit) { return exit }
+  }
+
+  top_exit
+}
+
 // Whether two marbles are on their way to the same beat.
 pub fn Machine.is_clash_coming(self) -> Bool {
   claim result == any later in 0..@rollers.size {

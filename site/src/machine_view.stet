@@ -20,9 +20,7 @@ pub view MachinePicture(session: Session, starred: Exit?) {
     <Intake tick={session.machine.tick}/>
     <Marbles machine={session.machine} may_feed={session.may_feed_next()}/>
     for exit in exits { <ExitSign exit={exit} machine={session.machine}/> }
-    if starred is some(exit) and not session.machine.would_clash(exit) {
-      <Star exit={exit}/>
-    }
+    if starred is some(exit) { <Star exit={exit}/> }
     <Clashes machine={session.machine} diary={session.diary}/>
   </svg>
 }
@@ -42,8 +40,7 @@ view Route(machine: Machine) {
 // beat that's taken.
 view ExitSign(exit: Exit, machine: Machine) {
   live is_current = machine.aim()?.exit == exit
-  live is_passed = machine.aim() is some(aim) and aim.exit > exit
-  live is_booked = not @is_passed and machine.would_clash(exit)
+  live is_booked = not machine.has_passed(exit) and machine.would_clash(exit)
 
   <g
     class="exit"
