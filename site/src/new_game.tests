@@ -1,0 +1,73 @@
+// What New game does to a game that is under way.
+import test_tabs { BrowserTab, css, wait }
+import ./playing { Ear, figures, open_page, start_game, tip_at, wait_for_exit }
+import ./speaker { Speaker }
+
+with test_tabs, Speaker = Ear {}
+
+fn is_asking(tab: BrowserTab) -> Bool { tab.is_visible("Start a new game?") }
+
+// Where the screw and the first three marbles are, with the trips so far and the figures.
+fn snapshot(tab: BrowserTab) -> List<Text> {
+  moving = [".timeline > g", ".machine .color-0", ".machine .color-1", ".machine .color-2"]
+  moving.filter_map(part => tab.attribute(css(part), "transform"))
+    + tab.texts(css(".timeline .digit"))
+    + figures(tab)
+}
+
+fn expect_new_game(tab: BrowserTab) {
+  expect not is_asking(tab) and not tab.is_visible("Paused") and tab.is_focused("Tip")
+  expect figures(tab)[..2] == ["0 of 9", "0 of 10"] and tab.count(css(".lamp.lit")) == 0
+  wait_for_exit(tab, "2")
+}
+
+test "New game asks first, and neither N nor Space starts again" {
+  tab = start_game()
+  tip_at(tab, "333333")
+  before = snapshot(tab)
+  tab.press("n")
+  expect is_asking(tab) and tab.is_focused("Keep my game")
+  wait(3s)
+  expect snapshot(tab) == before
+
+  tab.press("n")
+  tab.press("space")
+  wait(3s)
+  expect not is_asking(tab) and tab.is_visible("Paused") and snapshot(tab) == before
+  expect tab.count(css(".lamp.lit")) == 3
+
+  tab.click("New game")
+  tab.click("Start again")
+  expect_new_game(tab)
+}
+
+test "New game asks about a game that's waiting behind a lesson or a demo" {
+  for choice in ["Learn The W", "Watch The W"] {
+    tab = start_game()
+    tip_at(tab, "333333")
+    before = snapshot(tab)
+    tab.click("Pattern book")
+    tab.click(choice)
+    tab.press("n")
+    expect is_asking(tab)
+    tab.press("escape")
+    expect not is_asking(tab) and tab.is_visible("Paused")
+    tab.click("Back to game")
+    expect snapshot(tab) == before
+    tab.close()
+  }
+}
+
+test "New game starts at once in a demo, before any marble is tipped, and once a game is lost" {
+  tab = open_page()
+  tab.press("n")
+  expect_new_game(tab)
+  tab.press("n")
+  expect_new_game(tab)
+
+  tip_at(tab, "43343")
+  wait(5s)
+  expect tab.is_visible("Down to one marble")
+  tab.press("n")
+  expect_new_game(tab)
+}
