@@ -1,5 +1,5 @@
 // What New game does to a game that is under way.
-import test_tabs { BrowserTab, css, wait }
+import test_tabs { BrowserTab, css, role, wait }
 import ./playing { Ear, figures, open_page, start_game, tip_at, wait_for_exit }
 import ./speaker { Speaker }
 
@@ -70,4 +70,52 @@ test "New game starts at once in a demo, before any marble is tipped, and once a
   expect tab.is_visible("Down to one marble")
   tab.press("n")
   expect_new_game(tab)
+}
+
+const keys: List<Text> = ["n", "space", "enter", "escape", "right", "left", "p", "b", "m", "?"]
+
+const buttons: List<Text> = [
+  "New game", "Pause", "Resume", "Carry on", "Pattern book", "How to play", "Turn", "Tip",
+  "Learn this one", "Back to game", "Play", "Play a game", "Play again",
+]
+
+// The buttons that can be clicked now, apart from "Start again".
+fn buttons_in_reach(tab: BrowserTab) -> List<Text> {
+  if is_asking(tab) { return ["Keep my game"] }
+  if tab.is_visible(css(".book")) { return ["Learn The W", "Watch The W"] }
+  if tab.is_visible(css(".help")) { return ["Close"] }
+  buttons.filter(label => tab.is_visible(role(:button, label)))
+}
+
+type Place = machine | behind_lesson | behind_demo
+type Slip = key(u8) | click(u8)
+
+// No time passes, and ten moves by hand are too few to lose a game.
+test "no mix of keys and clicks loses a game, short of choosing to start again" (
+  place: Place,
+  slips: [Slip; 10],
+) {
+  set_time_limit(120s)
+  tab = start_game()
+  tab.click("By hand")
+  for _ in 0..10 { tab.press("right") }
+  tab.press("space")
+  if place != :machine {
+    tab.press("b")
+    tab.click(if place == :behind_lesson { "Learn The W" } else { "Watch The W" })
+  }
+
+  for slip in slips {
+    match slip {
+      :key(number) => tab.press(keys[Int(number) % keys.size])
+      :click(number) => {
+        labels = buttons_in_reach(tab)
+        tab.click(role(:button, labels[Int(number) % labels.size]))
+      }
+    }
+  }
+
+  tab.press("escape")
+  if tab.is_visible("Back to game") { tab.click("Back to game") }
+  expect tab.is_visible("Clean run") and tab.texts(css(".timeline .digit")).first() == "9"
 }
