@@ -69,6 +69,10 @@ These were decided here.
 - The coach advises exit 3 at the start, and moving up to make room for a new marble. While the
   highest marble has passed that exit or would clash there, it says "Tip this marble at exit N."
   instead, and stars N, the lowest exit above the usual one that's neither passed nor crossed out.
+- If a game isn't over and the player has tipped a marble in it, New game pauses the machine and asks
+  first, even while that game waits behind a lesson or a demo. "Keep my game" has the focus, and it
+  or Escape leaves everything as it was, paused. Otherwise a game starts at once. So no single key or
+  click throws such a game away, though a reload still ends it.
 
 ## What's proved, and what's only tested
 
@@ -91,6 +95,7 @@ These are proved for every input, in the files that are named.
 
 - It starts with three marbles, and is over just when it's been won or is down to one. Until then,
   every press reaches the machine.
+- It's marked as tipped by the first press that tips a marble, and by nothing else, and stays so.
 - On each beat the lamps change just as the rules above say. They never change between beats or
   after the game is over, and their row is full only in a game that's been won.
 - The catch that lights a run's last lamp always adds one marble, or wins the game if there are nine.
@@ -112,15 +117,19 @@ These are proved for every input, in the files that are named.
   It's on the lowest exit that will do, from the one that fills every beat upward. Which advice is
   given, and that its words name the starred exit, are only tested.
 
-**The book** (app.stet, play.stet)
+**The page** (app.stet, play.stet)
 
 - The page adds a pattern to the book only if a session has credited it, and passes on every credit
-  in the events that it reacts to. These two rest on Stet's experimental model of a page.
+  in the events that it reacts to.
+- It starts a game only after it has looked for one to lose and found none, or the player has agreed.
+  Finding that game, and keeping it through a lesson or a demo, are only tested.
+
+Those rest on Stet's experimental model of a page.
 
 What the marbles really did is a history of the intake, which the machine keeps for proofs alone.
 history.stet has the words in which the claims read it.
 
-**Where the proofs stop.** Apart from the book's, they cover one session, from the ticks and presses
+**Where the proofs stop.** Apart from the page's, they cover one session, from the ticks and presses
 that it's given to the events that it returns. They say nothing about a call that panics or never
 ends. Indexes, sums, a lesson's limit of nine marbles, and that a returning marble has a line in the
 diary are checked at run time wherever the compiler couldn't prove them.

@@ -27,8 +27,8 @@ body {
   background: radial-gradient(ellipse at 32% 45%, #1f4a50, var(--wall) 65%) fixed var(--wall);
 }
 
-button:where(:not(.ghost, .primary, .segmented > *)) { background: #24484e; }
-button:where(:not(.ghost, .primary, .segmented > *):hover) { background: #2c565d; }
+button:where(:not(.ghost, .primary, .danger, .segmented > *)) { background: #24484e; }
+button:where(:not(.ghost, .primary, .danger, .segmented > *):hover) { background: #2c565d; }
 
 .color-0 { color: #ff6a4d; }
 .color-1 { color: #4db5ff; }

@@ -1,3 +1,4 @@
+import widgets/dialog
 import widgets/tooltips
 import ./book { Book }
 import ./commands
@@ -20,6 +21,11 @@ claim before progress.add_pattern(added) {
   any Session.advance(_) returned events { events.has(:credited(added)) }
 }
 
+// No game is started unless the page has found that there's none to lose, or the player has agreed.
+claim before Session.game() {
+  play.has_game_to_lose returned false or dialog.confirm returned true
+}
+
 view Page() {
   <div class="page" on.keydown={commands.hear(event)}>
     <Toolbar/>
@@ -35,6 +41,7 @@ view Page() {
     </main>
     if commands.open_sheet == :book { <Book on.close={commands.close_sheet()}/> }
     if commands.open_sheet == :help { <Help on.close={commands.close_sheet()}/> }
+    <dialog.ConfirmDialog/>
     <tooltips.Tooltips/>
   </div>
 }

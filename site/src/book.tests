@@ -117,6 +117,7 @@ test "the rosette for a new pattern doesn't outlast its game" {
   tip_at(tab, "333333")
   expect tab.is_visible("New in your book!")
   tab.click("New game")
+  tab.click("Start again")
   expect not tab.is_visible("New in your book!")
 }
 

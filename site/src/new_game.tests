@@ -72,6 +72,32 @@ test "New game starts at once in a demo, before any marble is tipped, and once a
   expect_new_game(tab)
 }
 
+test "a press that tips nothing, a spill and a lesson's tips leave nothing to ask about" {
+  tab = start_game()
+  tab.click("Tip")
+  wait(8s)
+  expect tab.count(css(".rollers .marble")) == 1
+  tab.click("Pattern book")
+  tab.click("Learn The W")
+  tip_at(tab, "4")
+  tab.press("n")
+  expect_new_game(tab)
+}
+
+test "keys don't reach the machine behind the question, even after a click that misses it" {
+  set_time_limit(120s)
+  tab = start_game()
+  tip_at(tab, "3")
+  before = snapshot(tab)
+  tab.click("New game")
+  tab.point_at(css("dialog"), -20.0, -20.0)
+  tab.pointer_down()
+  tab.pointer_up()
+  for key in ["p", "n", "b", "right", "space"] { tab.press(key) }
+  wait(1s)
+  expect tab.is_visible("Paused") and snapshot(tab) == before
+}
+
 const keys: List<Text> = ["n", "space", "enter", "escape", "right", "left", "p", "b", "m", "?"]
 
 const buttons: List<Text> = [
@@ -110,7 +136,10 @@ test "no mix of keys and clicks loses a game, short of choosing to start again" 
       :key(number) => tab.press(keys[Int(number) % keys.size])
       :click(number) => {
         labels = buttons_in_reach(tab)
-        tab.click(role(:button, labels[Int(number) % labels.size]))
+        label = labels[Int(number) % labels.size]
+
+        // Tip acts as the pointer goes down, which would move every run to Chromium.
+        if label == "Tip" { tab.press_in(label, "enter") } else { tab.click(role(:button, label)) }
       }
     }
   }

@@ -1,4 +1,5 @@
 // The session that is on the page, and the clock that turns it.
+import widgets/dialog
 import ./coach { advise }
 import ./machine { ticks_per_exit }
 import ./pattern { Pattern }
@@ -26,10 +27,28 @@ pub live advice = advise(@session, @is_by_hand)
 // This is what's left of the turn that the player has given the screw.
 var hand_ticks = 0
 
-pub fn start_game() {
+pub action start_game() {
+  skip if running
+
+  if has_game_to_lose() {
+    @is_paused = true
+
+    // A destructive question starts with the focus on declining, so a stray Space keeps the game.
+    is_sure = await dialog.confirm(
+      "Start a new game?",
+      accept: "Start again",
+      decline: "Keep my game",
+      is_destructive: true,
+    )
+
+    if not is_sure { return }
+  }
+
   @game_set_aside = none
   begin(Session.game())
 }
+
+fn has_game_to_lose() -> Bool { (@game_set_aside else @session).is_game_in_progress() }
 
 pub fn start_lesson(pattern: Pattern) { step_aside_for(Session.lesson(pattern)) }
 

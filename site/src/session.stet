@@ -33,6 +33,7 @@ pub type Session {
   pub readonly clashes: Int = 0,
   pub readonly most_in_play: Int = 0,
   pub readonly has_won: Bool = false,
+  pub readonly has_tipped: Bool = false,
   pub readonly slip: Slip? = none,
   // These are the patterns that have been recognized, with the latest last.
   pub readonly patterns: List<Pattern> = [],
@@ -50,6 +51,7 @@ pub type Session {
 pub fn Session.game() -> Session {
   claim result.mode is :game and result.machine.marble_count() == 3
   claim result.lamps == 0 and not result.has_won and result.patterns.is_empty()
+  claim not result.has_tipped
 
   Session { mode: :game, machine: loaded(first_marbles) }
 }
@@ -88,6 +90,11 @@ pub fn Session.is_over(self) -> Bool {
   claim result == (@has_won or (@mode is :game and @machine.marble_count() <= 1))
 
   @has_won or @has_lost()
+}
+
+// Whether the player would lose anything if this were thrown away.
+pub fn Session.is_game_in_progress(self) -> Bool {
+  @mode is :game and @has_tipped and not @is_over()
 }
 
 pub fn Session.takes_presses(self) -> Bool { @mode is not :demo(_) and not @is_over() }
@@ -134,9 +141,17 @@ pub fn Session.press(edit self) -> List<Event> {
     result.is_empty() and identical(self, old self)
   }
 
+  claim @has_tipped == (old @has_tipped or not result.is_empty())
+
   // It takes no time, and earns nothing by itself.
   claim @machine.tick == (old @machine).tick
-  claim identical(self, Session { ..old self, machine: @machine, slip: @slip })
+  claim identical(self, Session {
+    ..old self,
+    machine: @machine,
+    slip: @slip,
+    has_tipped: @has_tipped,
+  })
+
   claim @machine.marble_count() == (old @machine).marble_count()
   claim @machine.history == (old @machine).history
   claim every event in result { event is :tipped(_) | :slipped }
@@ -145,6 +160,7 @@ pub fn Session.press(edit self) -> List<Event> {
 
   cue = @cue()
   tipped = @machine.tip() else return []
+  @has_tipped = true
   if cue is some(wanted) and tipped.exit != wanted {
     @slip = Slip { wanted, was_early: tipped.exit < wanted, tick: @machine.tick }
     return [:tipped(tipped), :slipped]
@@ -163,6 +179,9 @@ pub fn Session.advance(edit self) -> List<Event> {
     is_counting and old @lamps + 1 == 2 * marbles + 4 and is_clean_catch(result.first())
 
   claim @mode == old @mode
+
+  // A game never forgets that the player has tipped a marble, and a spill doesn't count as one.
+  claim if @mode is :game { @has_tipped == old @has_tipped }
 
   // The beat that's reported is the machine's own, unless a lesson has just started again.
   claim @machine.history == history or (@mode is :lesson(_) and @machine.tick == 0)
