@@ -73,6 +73,9 @@ These were decided here.
   first, even while that game waits behind a lesson or a demo. "Keep my game" has the focus, and it
   or Escape leaves everything as it was, paused. Otherwise a game starts at once. So no single key or
   click throws such a game away, though a reload still ends it.
+- While the machine takes presses, paused or not, it's a button like Tip: a touch on either counts as
+  it lands, and never scrolls the page. The rest of the page scrolls, and so does the machine in a
+  demo or once a game is over.
 
 ## What's proved, and what's only tested
 

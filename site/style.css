@@ -57,6 +57,10 @@ main {
 
 .workbench { grid-area: machine; position: relative; min-height: 0; }
 .tappable { height: 100%; touch-action: manipulation; user-select: none; -webkit-tap-highlight-color: transparent; }
+
+/* A touch that counts as it lands mustn't go on to scroll the page. */
+.tappable.takes-presses, #tip:enabled { touch-action: none; }
+
 .stage { grid-area: stage; }
 .timeline { grid-area: timeline; }
 .controls { grid-area: controls; }
