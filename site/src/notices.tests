@@ -52,3 +52,27 @@ test "the result card tells apart two patterns that share a name" {
   crickets = lose(tab).filter(entry => entry.contains("Cricket"))
   expect crickets == ["The Plucky Cricket 603", "The Plucky Cricket 9780"]
 }
+
+// These can follow one another in any order. The last has a made-up name.
+type Round = cascade | passenger | w | otter
+
+table exits_of(round: Round) -> Str {
+  :cascade   => "33"
+  :passenger => "42"
+  :w         => "423"
+  :otter     => "4233"
+}
+
+test "the result card lists each pattern once, just as the placard showed it" (rounds: [Round; 2]) {
+  set_time_limit(120s)
+  tab = start_by_hand()
+  var placards = List<Text>()
+  for round in rounds {
+    juggle(tab, exits_of(round).repeat(4))
+    placards.append(tab.texts(css(".placard")))
+  }
+
+  listed = lose(tab)
+  expect placards.size == 2 and placards.all(placard => listed.has(placard))
+  expect Set.of(listed).size == listed.size
+}
