@@ -66,6 +66,8 @@ These were decided here.
   marbles safely back. It also waits for any marble that went in before them.
 - If several patterns end on the same beat, the one with the longest round is credited.
 - Lessons earn patterns, and demos don't.
+- Two patterns may share a made-up name, so the result card gives each one's digits after its name,
+  as the placard does.
 - The coach advises exit 3 at the start, and moving up to make room for a new marble. While the
   highest marble has passed that exit or would clash there, it says "Tip this marble at exit N."
   instead, and stars N, the lowest exit above the usual one that's neither passed nor crossed out.

@@ -97,8 +97,8 @@ test "a whole game can be won" {
   wait(1s)
   expect tab.is_visible("You kept 9 marbles going, with 0 clashes.")
   expect tab.texts(css(".result li")) == [
-    "The Cascade", "The Fountain", "Five Cascade", "Six Fountain", "Seven Cascade",
-    "Eight Fountain", "Full House",
+    "The Cascade 3", "The Fountain 4", "Five Cascade 5", "Six Fountain 6", "Seven Cascade 7",
+    "Eight Fountain 8", "Full House 9",
   ]
 }
 

@@ -18,6 +18,7 @@ h2, p { margin: 0; }
 h2 { font-size: 1.6rem; }
 ul { display: flex; flex-wrap: wrap; justify-content: center; gap: 6px; max-height: 6.5rem; margin: 0; padding: 0; overflow: auto; list-style: none; }
 li { margin: 0; padding: 2px 10px; border-radius: 1rem; color: #3a1d0c; background: var(--cream); }
+.digits { color: var(--paint); font-weight: bold; }
 
 @media (max-width: 760px) {
   .result { top: 12px; z-index: 1; translate: -50%; gap: 8px; padding: 14px; }

@@ -35,7 +35,9 @@ view ResultCard(session: Session) {
       <p>"Let the crossed-out exits go by. The top one is always safe."</p>
     } else {
       <ul aria-label="Patterns juggled">
-        for pattern in session.patterns key pattern.digits() { <li>{name_of(pattern)}</li> }
+        for pattern in session.patterns key pattern.digits() {
+          <li>"{name_of(pattern)} " <span class="digits">{pattern.digits()}</span></li>
+        }
       </ul>
     }
     <button class="primary" on.click={play.start_game()}>"Play again"</button>

@@ -54,21 +54,14 @@ test "the result card tells apart two patterns that share a name" {
 }
 
 // These can follow one another in any order. The last has a made-up name.
-type Round = cascade | passenger | w | otter
+const rounds: List<Text> = ["33", "42", "423", "4233"]
 
-table exits_of(round: Round) -> Str {
-  :cascade   => "33"
-  :passenger => "42"
-  :w         => "423"
-  :otter     => "4233"
-}
-
-test "the result card lists each pattern once, just as the placard showed it" (rounds: [Round; 2]) {
+test "the result card lists each pattern once, just as the placard showed it" {
   set_time_limit(120s)
   tab = start_by_hand()
   var placards = List<Text>()
-  for round in rounds {
-    juggle(tab, exits_of(round).repeat(4))
+  for _ in 0..2 {
+    juggle(tab, rounds[each(0..rounds.size)].repeat(4))
     placards.append(tab.texts(css(".placard")))
   }
 
