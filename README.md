@@ -11,20 +11,6 @@ come back on the same beat. Repeat a pattern, and a little juggler names it and 
 
 It's written in Stet, whose pages are experimental. It has been tried only in Chromium.
 
-## Questions for the owner
-
-SPEC.md doesn't settle these, so each is as it was built.
-
-- **Should the top exit be enough to win?** With five marbles or more, sending every one to exit 9
-  gains lamps faster than the empty beats put them out, and wins with no risk. An empty beat could
-  cost more as marbles are added.
-- **Should a run count while a clash is on its way?** It does, so a game can be won "with 0 clashes"
-  and then show one. The last lamp could wait until no clash is coming.
-- **Should New game ask first?** One press of N, which is next to M and B, ends a game for good, even
-  one that's waiting behind a lesson. So does a reload. It could ask, and a game could be saved.
-- **May two patterns share a made-up name?** There are 437 names, and 603 and 9780 are both The Plucky
-  Cricket. Longer names would tell them apart, but would rename what players have found.
-
 ## Playing
 
 Press **Play**, and then tip with **Space**, the big button or a tap on the machine. Start by tipping
@@ -58,6 +44,8 @@ These were decided here.
 - A run with n marbles needs 2n + 4 lamps. A catch lights one, an empty beat puts one out, and a clash
   puts them all out. A new marble waits for an empty beat, and the next run waits for it. The first
   run waits for all three.
+- An empty beat costs one lamp at any number of marbles, so from five on the top exit can win slowly.
+- A run counts its catches even while a clash is on its way.
 - Once a game is over, its lamps stay as they are: all out if it was lost, and all lit if it was won.
 - A marble that nobody tips spills down ramp 9. It neither lights a lamp nor puts one out, and is
   part of no pattern.
@@ -142,6 +130,7 @@ diary are checked at run time wherever the compiler couldn't prove them.
 **Only tested.**
 
 - Turning time, keys and taps into ticks and presses, and all that the page draws and says.
+- What New game asks and how it's answered, and which touches scroll the page.
 - That the page reacts to every event, and how the book saves, lists and names its patterns.
 - The count of clashes, the best score, the order of a session's patterns, and that a pattern which
   goes on is announced only once.
