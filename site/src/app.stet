@@ -49,7 +49,11 @@ view Page() {
 // The whole machine is a button too, for whoever would rather tap where they're looking.
 view Workbench() {
   <div class="workbench">
-    <div class="tappable" class.takes-presses={play.session.takes_presses()} on.pointerdown={if event.button == 0 { play.tip() }}>
+    <div
+      class="tappable"
+      class.takes-presses={play.session.takes_presses()}
+      on.pointerdown={if event.button == 0 { play.tip() }}
+    >
       <MachinePicture session={play.session} starred={play.advice.exit}/>
     </div>
     if play.session.is_over() {
