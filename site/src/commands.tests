@@ -100,6 +100,9 @@ test "a whole game can be won" {
     "The Cascade 3", "The Fountain 4", "Five Cascade 5", "Six Fountain 6", "Seven Cascade 7",
     "Eight Fountain 8", "Full House 9",
   ]
+
+  tab.press("n")
+  expect figures(tab) == ["0 of 9", "0 of 10", "9"]
 }
 
 test "each exit chimes its own note, until the page is muted" {
