@@ -23,7 +23,10 @@ each marble at exit 3, once on every beat.
   waits while you take a lesson.
 - There are three speeds, and a game quickens as marbles are added. **By hand**, the screw moves only
   when you turn it, so no timing is needed.
-- The book, your best and your choices are kept in the browser. A game isn't, so a reload ends it.
+- Patterns score, and mixed ones score more. The juggler has a **request** for each number of marbles
+  from three to eight, and the coach's star shows the way to it.
+- The book, your bests, the requests that come next and your choices are kept in the browser. A game
+  isn't, so a reload ends it.
 
 ## The rules
 
@@ -66,6 +69,54 @@ These were decided here.
 - While the machine takes presses, paused or not, it's a button like Tip: a touch on either counts as
   it lands, and never scrolls the page. The rest of the page scrolls, and so does the machine in a
   demo or once a game is over.
+
+### The score
+
+- A pattern is worth 10 × its marbles × the number of different digits in it, so 3 is worth 30, 330
+  is worth 40, and 423 is worth 90.
+- It counts once in a game, from the beat when it's first credited there, even if it's already in the
+  book. For each number of marbles, only the three worth most count. So a score never falls.
+- The beat that ends a game is the last that can score or meet a request. A pattern whose marbles come
+  back later still goes in the book and on the result card. Lessons and demos never score or meet one.
+
+### Requests
+
+| Marbles | List |
+|-|-|
+| 3 | 423, 42 |
+| 4 | 534, 53, 53444, 642 |
+| 5 | 645, 64, 753 |
+| 6 | 756, 75, 864 |
+| 7 | 86, 975 |
+| 8 | 97 |
+
+- A game has six, one from each list, fixed as it starts. Each is the one after the last that was met
+  from its list, wrapping round, or the first if none has been.
+- A request is met when its pattern is first credited in the game. That adds 100, even if the pattern
+  isn't among the best three.
+- The page shows the request for the number of marbles in play, if any, and ticks it once it's met. A
+  waiting marble doesn't count, except that the request for three is shown until beat 3, while a
+  game's first marbles go in.
+- While that request is unmet, the coach says "Follow the star for The W, 423." in place of "Exit N
+  fills every beat". That also replaces the advice about a waiting marble, but only while the latest
+  trips make a whole round of the request, from any start. An empty beat is a trip of 0, so it breaks
+  a round. Warnings and the opening advice come first.
+- The star is then on the exit that finishes the request in the fewest further presses with no clash
+  or spill, counting the trips already made and ignoring any waiting marble. If several tie, as when
+  only the catches remain, it's on the lowest. With the screw empty, it's for the next marble to go in.
+- Where that way tips several marbles at the same moment, the star shows the presses left, as "×2".
+  The way ends with the last trip that the request needs, so no press after that is counted.
+- Obeying the star from the start, and taking the lowest open exit when there's none, meets all six
+  requests and wins without a clash.
+
+### Bests
+
+- A best score is kept for each pace, and is saved as soon as a game's score is above it.
+- A game counts for the easiest pace at which the player has tipped a marble in it, or for the chosen
+  pace until they have. By hand is easiest, then Gentle, Steady and Brisk. "Your best" names that pace.
+- The result card gives the score and how many requests were met. It says "New best at Steady!" if the
+  game beat the earlier best at the pace that it ended up counting for. A tie doesn't.
+- The pattern book gives the most marbles that the player has kept going.
 
 ## What's proved, and what's only tested
 
