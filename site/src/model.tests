@@ -21,6 +21,7 @@ data Model {
   has_won: Bool = false,
   beats_read: Int = 0,
   patterns: List<Text> = [],
+  scored: List<Text> = [],
 }
 
 fn Model.marbles(self) -> Int { @waiting + @in_play }
@@ -70,7 +71,23 @@ fn Model.play_beat(edit self, wanted: Int) -> List<Text> {
     }
   )
 
-  @announce()
+  announced = @announce()
+  @scored = Set.of(@scored + announced).keys()
+  announced
+}
+
+fn marbles_in(digits: Str) -> Int { digits.bytes.sum(digit => Int(digit - '0')) / digits.size }
+
+fn Model.score(self) -> Int {
+  var score = 0
+  for marbles in 1..=9 {
+    worths = @scored
+      .filter(digits => marbles_in(digits) == marbles)
+      .map(digits => 10 * marbles * Set.of(digits.bytes).size)
+    score += worths.sorted().last_items(3).sum()
+  }
+
+  score
 }
 
 fn Model.announce(edit self) -> List<Text> {
@@ -140,6 +157,7 @@ fn compare(beats: Int, wanted: fn(Int, Int) -> Int) -> Model {
     expect events.has(:earned_marble) == (model.marbles() > marbles_before)
     expect session.patterns.map(pattern => pattern.digits()) == model.patterns
     expect events.filter_map(event => credited_digits(event)) == announced
+    expect session.scorecard.score() == model.score()
   }
 
   model
@@ -182,4 +200,5 @@ test "the games that are compared include wins, losses and long rounds" {
   expect games.any(game => game.marbles() < 2)
   expect games.any(game => game.patterns.any(digits => digits.size == 9))
   expect games.any(game => game.patterns.any(digits => digits.has('0')))
+  expect games.any(game => game.scored.count(digits => marbles_in(digits) == 3) > 3)
 }

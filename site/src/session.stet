@@ -5,6 +5,7 @@ import ./history { Beat, has_just_juggled, has_just_settled }
 import ./machine { Intake, Machine, Roller, ticks_per_beat, ticks_per_exit }
 import ./pattern { Pattern, Trip }
 import ./run { lamps_after, lamps_needed }
+import ./scorecard { Scorecard }
 
 pub const first_marbles = 3
 pub const fewest_marbles = 2
@@ -37,6 +38,7 @@ pub type Session {
   pub readonly slip: Slip? = none,
   // These are the patterns that have been recognized, with the latest last.
   pub readonly patterns: List<Pattern> = [],
+  pub readonly scorecard: Scorecard = Scorecard(),
 }
   claim @lamps >= 0
   claim @machine.marble_count() <= most_marbles
@@ -243,6 +245,8 @@ pub fn Session.advance(edit self) -> List<Event> {
         and (@mode is :demo(_) or result.has(:credited(pattern))))
   }
 
+  // The beat that ends a game is the last that can score.
+  was_over = @is_over()
   var events = List<Event>()
   if @machine.advance(@may_feed_next()) is some(intake) {
     // The diary has to catch up with the machine before any other method is called.
@@ -261,7 +265,7 @@ pub fn Session.advance(edit self) -> List<Event> {
   }
 
   match @mode {
-    :game => {}
+    :game => if not was_over { keep_score(edit @scorecard, events) }
     :lesson(pattern) => events.append(@watch_pupil(copy pattern))
     :demo(_) => events.append(@follow_cues())
   }
@@ -324,6 +328,12 @@ fn Session.list_patterns(edit self, found: [Pattern]) -> List<Event> {
   }
 
   events
+}
+
+fn keep_score(edit scorecard: Scorecard, events: [Event]) {
+  for event in events {
+    if event is :credited(pattern) { scorecard.add(pattern) }
+  }
 }
 
 // Returns true if this beat earns a marble. A run can't begin until the hopper is empty.

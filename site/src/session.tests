@@ -254,3 +254,33 @@ test "every pattern of up to four beats that a player could invent has a lesson 
     expect Pattern.parse(pattern.digits()) == pattern
   }
 }
+
+test "plain juggling scores each new number of marbles" {
+  var session = Session.game(), scores = List<Int>()
+  while not session.is_over() {
+    _ = play(edit session, 1, (machine, aim) => aim.exit == machine.marble_count())
+    scores.push_unique(session.scorecard.score())
+  }
+
+  expect scores == [0, 30, 70, 120, 180, 250, 330, 420]
+}
+
+test "the beat that ends a game is the last that can score" {
+  // Three spills put the win off until beat 142, and leave Full House to the marbles after them.
+  for (last_spill, score) in [(124, 420), (125, 330)] {
+    var session = Session.game()
+    _ = play(edit session, 200, (machine, aim) => {
+      aim.exit == machine.marble_count() and not [112, 120, last_spill].has(aim.entered)
+    })
+
+    expect session.has_won and session.machine.beat() == 142
+    for _ in 0..ticks_per_beat { _ = session.advance() }
+    expect session.patterns.has(parsed("9")) and session.scorecard.score() == score
+  }
+}
+
+test "lessons and demos never score" {
+  var lesson = Session.lesson(parsed("423"))
+  expect follow_lesson(edit lesson, 10).has(:credited(parsed("423")))
+  expect lesson.scorecard.score() == 0 and Session.demo(parsed("423")).scorecard.score() == 0
+}
