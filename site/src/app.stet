@@ -22,7 +22,7 @@ claim before progress.add_pattern(added) {
 }
 
 // No game is started unless the page has found that there's none to lose, or the player has agreed.
-claim before Session.game() {
+claim before Session.game(_) {
   play.has_game_to_lose returned false or dialog.confirm returned true
 }
 

@@ -7,6 +7,8 @@ import ./session { Event, Session }
 // Asking for this exit leaves a marble on the screw until it spills.
 const spill = 10
 
+const requests: List<Text> = ["423", "534", "645", "756", "86", "97"]
+
 type Ending = open | caught | spoiled
 
 // A beat with no marble has a trip of 0.
@@ -79,7 +81,7 @@ fn Model.play_beat(edit self, wanted: Int) -> List<Text> {
 fn marbles_in(digits: Str) -> Int { digits.bytes.sum(digit => Int(digit - '0')) / digits.size }
 
 fn Model.score(self) -> Int {
-  var score = 0
+  var score = 100 * @scored.count(digits => requests.has(digits))
   for marbles in 1..=9 {
     worths = @scored
       .filter(digits => marbles_in(digits) == marbles)
@@ -145,6 +147,7 @@ fn compare(beats: Int, wanted: fn(Int, Int) -> Int) -> Model {
   for beat in 0..beats {
     if model.is_over() { break }
     marbles_before = model.marbles()
+    scored_before = model.scored.size
     announced = model.play_beat(wanted(beat, marbles_before).clamp(2, spill))
     events = play_beat(edit session, model.throws)
 
@@ -158,6 +161,11 @@ fn compare(beats: Int, wanted: fn(Int, Int) -> Int) -> Model {
     expect session.patterns.map(pattern => pattern.digits()) == model.patterns
     expect events.filter_map(event => credited_digits(event)) == announced
     expect session.scorecard.score() == model.score()
+    expect events.filter_map(event => met_digits(event))
+      == model.scored[scored_before..].filter(digits => requests.has(digits))
+    if beat >= 2 {
+      expect session.request()?.digits() == requests.get(model.in_play - 3)
+    }
   }
 
   model
@@ -167,11 +175,16 @@ fn credited_digits(event: Event) -> Text? {
   if event is :credited(pattern) { pattern.digits() } else { none }
 }
 
+fn met_digits(event: Event) -> Text? {
+  if event is :met_request(pattern) { pattern.digits() } else { none }
+}
+
 // Each of these is a round of exits, counted up or down from the number of marbles. Random exits
 // would lose the game in a few beats, so most of them can be juggled.
 const figures: List<List<Int>> = [
   [0], [0], [1, -1], [1, -1, 0], [2, 0, -2], [1, -1, 0, 0], [1, -1, 1, -1, 0], [1], [2], [3],
   [1, -1, 0, 0, 0, 0, 0, 0, 0], [1, -1, 0, 0, 0, 0, 0, 0, 0, 0], [1, 0], [0, -1, 0], [spill],
+  [1, -1, 1, -1, 1, -1, 1, -1, 1, -1],
 ]
 
 // Plays figures between spells of plain juggling, which are long in some games and short in others.
@@ -201,4 +214,5 @@ test "the games that are compared include wins, losses and long rounds" {
   expect games.any(game => game.patterns.any(digits => digits.size == 9))
   expect games.any(game => game.patterns.any(digits => digits.has('0')))
   expect games.any(game => game.scored.count(digits => marbles_in(digits) == 3) > 3)
+  expect requests.all(request => games.any(game => game.scored.has(request)))
 }

@@ -1,10 +1,10 @@
 fn parsed(digits: Str) -> Pattern { Pattern.parse(digits) else panic("not a pattern") }
 
 // The score after each of these patterns is credited.
-fn scores(patterns: Str) -> List<Int> {
-  var card = Scorecard(), totals = List<Int>()
+fn scores(patterns: Str, requests: List<Pattern> = []) -> List<Int> {
+  var card = Scorecard(requests), totals = List<Int>()
   for digits in patterns.words() {
-    card.add(parsed(digits))
+    _ = card.add(parsed(digits))
     totals.push(card.score())
   }
 
@@ -28,4 +28,13 @@ test "only the three worth most count, for each number of marbles" {
 
 test "a pattern that has been pushed out doesn't count again" {
   expect scores("3 60 4440 4233 3") == [30, 90, 150, 210, 210]
+}
+
+test "a request adds 100 once, even if its pattern isn't among the best three" {
+  expect scores("423 3 423", requests: [parsed("423")]) == [190, 220, 220]
+  expect scores("4233 42333 423 42 42", requests: [parsed("42")]) == [90, 180, 270, 370, 370]
+}
+
+test "a request stays met when its pattern is pushed out" {
+  expect scores("42 4233 42333 423", requests: [parsed("42")]) == [160, 250, 340, 370]
 }

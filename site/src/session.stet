@@ -4,6 +4,7 @@ import ./diary { Diary, misses_none, still_misses_none }
 import ./history { Beat, has_just_juggled, has_just_settled }
 import ./machine { Intake, Machine, Roller, ticks_per_beat, ticks_per_exit }
 import ./pattern { Pattern, Trip }
+import ./requests { first_requests }
 import ./run { lamps_after, lamps_needed }
 import ./scorecard { Scorecard }
 
@@ -24,7 +25,13 @@ pub type Mode = game | lesson(Pattern) | demo(Pattern)
 pub data Slip { wanted: Trip, was_early: Bool, tick: Int }
 
 // The things that a page might want to announce, or play a sound for.
-pub type Event = tipped(Roller) | beat(Intake) | earned_marble | credited(Pattern) | slipped
+pub type Event =
+  | tipped(Roller)
+  | beat(Intake)
+  | earned_marble
+  | credited(Pattern)
+  | met_request(Pattern)
+  | slipped
 
 pub type Session {
   pub readonly mode: Mode,
@@ -50,12 +57,12 @@ pub type Session {
   claim if @has_won { @mode is :game and @lamps == 22 }
   claim if @mode is :game and not @has_won { @lamps < 2 * @machine.marble_count() + 4 }
 
-pub fn Session.game() -> Session {
+pub fn Session.game(take requests: List<Pattern> = first_requests) -> Session {
   claim result.mode is :game and result.machine.marble_count() == 3
   claim result.lamps == 0 and not result.has_won and result.patterns.is_empty()
   claim not result.has_tipped
 
-  Session { mode: :game, machine: loaded(first_marbles) }
+  Session { mode: :game, machine: loaded(first_marbles), scorecard: Scorecard(requests) }
 }
 
 pub fn Session.lesson(pattern: Pattern) -> Session {
@@ -110,6 +117,13 @@ pub fn Session.lamp_count(self) -> Int {
     :game => lamps_needed(if @has_won { most_marbles } else { @machine.marble_count() })
     :lesson(pattern) | :demo(pattern) => pattern.beats_to_earn()
   }
+}
+
+// The request for the number of marbles in play. While a game's first marbles are going in, it's
+// the one for all of them.
+pub fn Session.request(self) -> Pattern? {
+  marbles = if @machine.beat() < first_marbles { first_marbles } else { @machine.in_play() }
+  @scorecard.requests.first_where(request => request.marbles() == marbles)
 }
 
 // The trip that a lesson or a demo asks of the marble that goes in on a beat. The first beat is 1.
@@ -265,7 +279,7 @@ pub fn Session.advance(edit self) -> List<Event> {
   }
 
   match @mode {
-    :game => if not was_over { keep_score(edit @scorecard, events) }
+    :game => if not was_over { events.append(keep_score(edit @scorecard, events)) }
     :lesson(pattern) => events.append(@watch_pupil(copy pattern))
     :demo(_) => events.append(@follow_cues())
   }
@@ -330,10 +344,14 @@ fn Session.list_patterns(edit self, found: [Pattern]) -> List<Event> {
   events
 }
 
-fn keep_score(edit scorecard: Scorecard, events: [Event]) {
+// Returns an event for each request that's met.
+fn keep_score(edit scorecard: Scorecard, events: [Event]) -> List<Event> {
+  var news = List<Event>()
   for event in events {
-    if event is :credited(pattern) { scorecard.add(pattern) }
+    if event is :credited(pattern) and scorecard.add(pattern) { news.push(:met_request(pattern)) }
   }
+
+  news
 }
 
 // Returns true if this beat earns a marble. A run can't begin until the hopper is empty.

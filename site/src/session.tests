@@ -279,8 +279,28 @@ test "the beat that ends a game is the last that can score" {
   }
 }
 
-test "lessons and demos never score" {
+test "lessons and demos never score or meet a request" {
   var lesson = Session.lesson(parsed("423"))
-  expect follow_lesson(edit lesson, 10).has(:credited(parsed("423")))
+  events = follow_lesson(edit lesson, 10)
+  expect events.has(:credited(parsed("423"))) and not events.any(event => event is :met_request(_))
+  expect lesson.request() is none
   expect lesson.scorecard.score() == 0 and Session.demo(parsed("423")).scorecard.score() == 0
+}
+
+test "a pattern that's pushed out of the best three, or credited again, scores no more" {
+  exits = "333" + "4242" + "3423".repeat(3) + "423" + "3".repeat(20)
+  for (beat, score) in [
+    (5, 0), (6, 30), (9, 30), (10, 90), (13, 90), (14, 280), (17, 280), (18, 340), (40, 340),
+  ] {
+    expect play_exits(exits, beat).0.scorecard.score() == score
+  }
+
+  (session, _) = play_exits(exits, 40)
+  expect session.patterns.last_items(2) == [parsed("423"), parsed("3")]
+}
+
+test "the request is for the marbles in play, except while the first three are going in" {
+  // Two marbles take every beat up to 5, and the third gets in on beat 6.
+  requests = List.filled_by(7, beat => play_exits("222333", beat).0.request()?.digits() else "-")
+  expect requests == ["423", "423", "423", "-", "-", "-", "423"]
 }

@@ -21,6 +21,7 @@ pub fn notes_for(event: Event) -> List<Note> {
     :slipped => [buzz(130.8)]
     :earned_marble => flourish([784.0, 1046.5])
     :credited(_) => flourish([523.3, 659.3, 784.0, 1046.5, 1318.5])
+    :met_request(_) => []  // The pattern's credit has just had its flourish.
   }
 }
 
