@@ -86,6 +86,7 @@ dialog hgroup p { color: var(--faint); }
   main {
     grid-template:
       "machine machine" auto
+      "scoreboard scoreboard" auto
       "stage advice" 156px
       "timeline timeline" auto
       "figures figures" auto
@@ -105,6 +106,7 @@ dialog hgroup p { color: var(--faint); }
   main {
     grid-template:
       "machine stage" max(100px, 100dvh - 280px)
+      "machine scoreboard" auto
       "machine advice" auto
       "machine figures" auto
       "machine timeline" auto

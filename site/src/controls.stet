@@ -3,10 +3,12 @@ import ./names { name_of }
 import ./play
 import ./preferences
 import ./progress
+import ./scoreboard { Scoreboard }
 import ./session { Session, most_marbles }
 
 pub view Controls(session: Session) {
   <section class="controls" aria-label="Controls">
+    if session.mode is :game { <Scoreboard session={session}/> }
     <p class="advice tone-{play.advice.tone.name}" role="status">{play.advice.text}</p>
     match session.mode {
       :game => {

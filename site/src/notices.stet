@@ -27,6 +27,10 @@ view ResultCard(session: Session) {
     <h2>
       if session.has_won { "Bravo!" } else { "Down to one marble" }
     </h2>
+    <p class="tally">
+      <strong>"Score {session.scorecard.score()}"</strong>
+      <span>"{session.scorecard.met_count()} of {session.scorecard.requests.size} requests met"</span>
+    </p>
     <p>
       "You kept {session.most_in_play} marbles going, with "
       "{session.clashes.with_noun("clash", "clashes")}."

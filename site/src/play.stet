@@ -45,7 +45,7 @@ pub action start_game() {
   }
 
   @game_set_aside = none
-  begin(Session.game())
+  begin(Session.game(progress.next_requests))
 }
 
 fn has_game_to_lose() -> Bool { (@game_set_aside else @session).is_game_in_progress() }
@@ -124,6 +124,7 @@ fn react(events: [Event]) {
 
     match event {
       :credited(pattern) => @new_find = if progress.add_pattern(pattern) { pattern } else { none }
+      :met_request(request) => progress.note_met(request)
       :beat(_) => progress.note_marbles(@session.most_in_play)
       else => {}
     }

@@ -31,6 +31,25 @@ pub fn advice(tab: BrowserTab) -> Text { tab.texts(css(".advice")).join("") }
 
 pub fn figures(tab: BrowserTab) -> List<Text> { tab.texts(css(".figures dd")) }
 
+pub fn score(tab: BrowserTab) -> Text { tab.texts(css(".score dd")).join("") }
+
+// The request that's shown, with a ✓ after it if it's ticked.
+pub fn request(tab: BrowserTab) -> Text {
+  tab.texts(css(".request dd")).join("") + (if tab.count(css(".tick")) > 0 { " ✓" } else { "" })
+}
+
+// How many beats have gone by. The timeline slides left by 28 in each.
+pub fn beats_gone(tab: BrowserTab) -> F64 {
+  slide = tab.attribute(css(".timeline > g"), "transform") else panic("there's no timeline")
+  x = slide.strip_prefix("translate(")?.strip_suffix(" 0)")?.to_float() else panic("it has no slide")
+  -x / 28.0
+}
+
+pub fn wait_for_beat(tab: BrowserTab, beat: Int) {
+  while beats_gone(tab) <= F64(beat) { wait(100ms) }
+  expect beats_gone(tab) < F64(beat + 1)
+}
+
 // Waits until the highest marble is beside an exit.
 pub fn wait_for_exit(tab: BrowserTab, exit: Str) {
   for _ in 0..200 {

@@ -2,17 +2,28 @@
 import json { Json }
 import storage
 import ./pattern { Pattern }
+import ./requests { requests_after }
 
 // Each pattern is kept as its digits.
 data Progress { found: List<Text> = [], most_marbles: Int = 0 }
 Progress is Json
 
+// For each number of marbles, this has the digits of the request that was met last.
+data Scores { last_met: Map<Int, Text> = Map() }
+Scores is Json
+
 live saved = storage.slot("progress", Progress {})
+
+// These have their own slot, since a tab with the page from before scores would drop them.
+live scores = storage.slot("scores", Scores {})
 
 pub live found: Set<Pattern> =
   Set.of(@saved.value.found.filter_map(digits => Pattern.parse(digits)))
 
 pub live most_marbles = @saved.value.most_marbles
+
+pub live next_requests =
+  requests_after(@scores.value.last_met.values().filter_map(digits => Pattern.parse(digits)))
 
 // Returns true if the pattern is new to the player.
 pub fn add_pattern(pattern: Pattern) -> Bool {
@@ -26,4 +37,8 @@ pub fn note_marbles(count: Int) {
   if count > @most_marbles {
     @saved.change(it => it.most_marbles = max(it.most_marbles, count))
   }
+}
+
+pub fn note_met(request: Pattern) {
+  @scores.change(it => it.last_met[request.marbles()] = request.digits())
 }
