@@ -3,11 +3,19 @@ import ./machine { Exit, Machine, top_exit }
 import ./names { name_of }
 import ./pattern { Pattern }
 import ./session { Session, first_marbles, most_marbles }
+import ./way { has_made_round, next_step }
 
 pub type Tone = plain | good | bad
 
-// If the advice is to use a certain exit, that one gets a star.
-pub data Advice { text: Text, tone: Tone = :plain, exit: Exit? = none }
+// If the advice is to use a certain exit, that one gets a star. On the way to a request, the star
+// also counts the presses that are due at that moment.
+pub data Advice {
+  text: Text,
+  tone: Tone = :plain,
+  exit: Exit? = none,
+  request: Pattern? = none,
+  presses: Int = 1,
+}
 
 // A clash is talked about for this many beats.
 const beats_of_regret = 3
@@ -21,8 +29,9 @@ pub fn advise(session: Session, is_by_hand: Bool) -> Advice {
     not machine.would_clash(starred) and (if machine.aim() is some(aim) { aim.exit <= starred })
   }
 
-  // It's on the exit that fills every beat, or else on the lowest one above that will do.
-  claim if session.mode is :game and result.exit is some(starred) {
+  // Unless it leads to a request, it's on the exit that fills every beat, or else on the lowest one
+  // above that will do.
+  claim if session.mode is :game and result.request is none and result.exit is some(starred) {
     starred >= machine.marble_count() and every lower in machine.marble_count()..starred {
       machine.would_clash(lower) or (machine.aim() is some(aim) and aim.exit > lower)
     }
@@ -72,6 +81,15 @@ fn advise_player(session: Session) -> Advice {
   if marbles == first_marbles and session.patterns.is_empty() {
     text = "Tip each marble as it reaches exit 3. That's one press on every beat."
     return steer(machine, 3, plain(text))
+  }
+
+  // A waiting marble is put off only for a player who is already juggling the request.
+  if session.request() is some(request)
+      and not session.scorecard.credited.has(request)
+      and (machine.hopper.is_empty() or has_made_round(machine, session.diary, request)) {
+    step = next_step(machine, session.diary, request)
+    text = "Follow the star for {name_of(request)}, {request.digits()}."
+    return Advice { text, exit: step.exit, request, presses: step.presses }
   }
 
   if not machine.hopper.is_empty() {

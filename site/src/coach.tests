@@ -1,6 +1,8 @@
 import test_tabs { BrowserTab, css, wait }
 import ./machine { ticks_per_beat, ticks_per_exit }
-import ./playing { Ear, advice, figures, start_game, tip_at, wait_for_exit }
+import ./playing {
+  Ear, advice, figures, press_at, request, score, start_game, tip_at, wait_for_beat, wait_for_exit,
+}
 import ./speaker { Speaker }
 
 const opening_advice = "Tip each marble as it reaches exit 3. That's one press on every beat."
@@ -89,8 +91,13 @@ test "whatever exit the coach tells the player to take, they can take it safely"
       game => {
         told = advise(game, false)
         named = exit_to_take(told.text)
-        expect told.exit.map(exit => Int(exit)) == named
-        if named is some(exit) { expect can_be_obeyed(game, exit) }
+        if told.text.starts_with("Follow the star") {
+          expect told.exit is not none and named is none
+        } else {
+          expect told.exit.map(exit => Int(exit)) == named and told.presses == 1
+        }
+
+        if told.exit is some(exit) { expect can_be_obeyed(game, exit) }
       },
     )
   }
@@ -146,4 +153,67 @@ test "the coach makes room for a new marble without a clash" with test_tabs, Spe
 
   tip_at(tab, "55")
   expect figures(tab).first() == "4 of 9" and tab.count(css(".coming.clash")) == 0
+}
+
+const follow_the_w = "Follow the star for The W, 423."
+
+// Tips where the star is, once for each of these stars, which are written as "4×2" or "3".
+fn obey(tab: BrowserTab, stars: Str) {
+  for expected in stars.words() {
+    expect star(tab) + tab.texts(css(".cue text")).join("") == expected
+    press_at(tab, star(tab))
+  }
+}
+
+test "the star leads to the request, and counts presses that come together"
+    with test_tabs, Speaker = Ear {} {
+  set_time_limit(120s)
+  tab = start_game()
+  press_at(tab, "33333")
+  wait_for_beat(tab, 6)
+  expect score(tab) == "30" and request(tab) == "The W 423" and advice(tab) == follow_the_w
+
+  obey(tab, "4×2 2 3 4×2 2 3")
+  expect score(tab) == "30" and advice(tab) == follow_the_w
+  wait_for_beat(tab, 13)
+  expect score(tab) == "220" and request(tab) == "The W 423 ✓" and advice(tab) != follow_the_w
+}
+
+test "a waiting marble is put off while the request is under way" with test_tabs, Speaker = Ear {} {
+  set_time_limit(120s)
+  tab = start_game()
+  press_at(tab, "3333333333" + "42")
+  wait_for_beat(tab, 13)
+  expect tab.count(css(".hopper .marble")) == 1 and advice(tab) == follow_the_w
+
+  obey(tab, "3 4×2 2 3")
+  wait_for_beat(tab, 18)
+  expect score(tab) == "220" and request(tab) == "The W 423 ✓"
+
+  obey(tab, "4 4")
+  wait_for_beat(tab, 21)
+  expect figures(tab).first() == "4 of 9" and request(tab) == "Leapfrog 534"
+}
+
+// The coach's words at the end of some beats, in which each marble takes the next of these exits.
+fn advice_after(exits: Str, beats: Int) -> Text {
+  game = play(beats, beat => exits.bytes.get(beat - 1)?.to_digit(10) else 10, _ => {})
+  advise(game, false).text
+}
+
+test "warnings and the opening advice come before a request, and a waiting marble may too" {
+  waiting = "A new marble is waiting for an empty beat. Move up to exit 4 to make one."
+  for (exits, beats, text) in [
+    ("42342", 6, opening_advice),
+    ("333333", 6, follow_the_w),
+    ("33333343", 9, "Two marbles are heading for the same beat!"),
+    ("333333", 12, "Catches don't count if a marble spills over the top. Tip by exit 9."),
+    ("423423423", 9, "Exit 3 fills every beat. Mix in higher and lower ones to find new patterns."),
+    ("3333333333333", 13, waiting),
+    ("33333333423333", 13, waiting),
+    ("33333333342333", 13, follow_the_w),
+    ("33333333342333", 14, waiting),
+  ] {
+    expect advice_after(exits, beats) == text
+  }
 }

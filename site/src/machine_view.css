@@ -14,6 +14,7 @@
 
 .cue circle { fill: none; stroke: #ffe27a; stroke-width: 5; }
 .cue path { fill: #ffe27a; stroke: #3a1d0c; stroke-width: 2; }
+.cue text { fill: #ffe27a; stroke: #3a1d0c; stroke-width: 8; stroke-linejoin: round; paint-order: stroke; font: bold 40px var(--font-sans); text-anchor: middle; }
 
 .intake { fill: #0a1c22; stroke: var(--brass); stroke-width: 5; }
 .pulse { fill: var(--cream); }

@@ -8,7 +8,7 @@ import ./session { Session }
 
 const marble_radius = 15.0
 
-pub view MachinePicture(session: Session, starred: Exit?) {
+pub view MachinePicture(session: Session, starred: Exit?, presses: Int) {
   <svg class="machine" viewBox="-410 0 820 696" role="img" aria-label="The marble machine">
     <defs><Glass/><Brass/></defs>
     <Ramps/>
@@ -20,7 +20,7 @@ pub view MachinePicture(session: Session, starred: Exit?) {
     <Intake tick={session.machine.tick}/>
     <Marbles machine={session.machine} may_feed={session.may_feed_next()}/>
     for exit in exits { <ExitSign exit={exit} machine={session.machine}/> }
-    if starred is some(exit) { <Star exit={exit}/> }
+    if starred is some(exit) { <Star exit={exit} presses={presses}/> }
     <Clashes machine={session.machine} diary={session.diary}/>
   </svg>
 }
@@ -55,14 +55,16 @@ view ExitSign(exit: Exit, machine: Machine) {
   </g>
 }
 
-// The coach's cue, over the exit that the highest marble should take.
-view Star(exit: Exit) {
+// The coach's cue, over the exit that the highest marble should take. It has a count if the marbles
+// behind that one leave at the same moment.
+view Star(exit: Exit, presses: Int) {
   <g class="cue" data-exit="{exit}" transform="translate({layout.on_chute(exit, 60.0).svg()})">
     <circle r="28"/>
     <path
       transform="translate({layout.side(exit) * 24.0} -32)"
       d="M0 -19 l5.5 12 13 1.5 -9.6 9 2.6 13 -11.5 -6.5 -11.5 6.5 2.6 -13 -9.6 -9 13 -1.5 z"
     />
+    if presses > 1 { <text x={layout.side(exit) * 70.0} y="-14">"×{presses}"</text> }
   </g>
 }
 

@@ -67,3 +67,11 @@ pub fn tip_at(tab: BrowserTab, exits: Str) {
     tab.click("Tip")
   }
 }
+
+// The same with Space, which is quicker, since a click on Tip can move a test to Chromium.
+pub fn press_at(tab: BrowserTab, exits: Str) {
+  for exit in exits.chars {
+    wait_for_exit(tab, "{exit}")
+    tab.press("space")
+  }
+}

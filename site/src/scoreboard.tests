@@ -1,11 +1,11 @@
 import test_tabs { BrowserTab, css, wait }
-import ./playing { Ear, open_page, request, score, start_game, tip_at, wait_for_beat }
+import ./playing { Ear, open_page, press_at, request, score, start_game, wait_for_beat }
 import ./speaker { Speaker }
 
 with test_tabs, Speaker = Ear {}
 
 fn lose(tab: BrowserTab) -> List<Text> {
-  tip_at(tab, "43343")
+  press_at(tab, "43343")
   wait(5s)
   tab.texts(css(".tally > *"))
 }
@@ -14,14 +14,14 @@ test "a pattern scores from the beat when it's credited, and its request is tick
   set_time_limit(120s)
   tab = start_game()
   expect score(tab) == "0" and request(tab) == "The W 423"
-  tip_at(tab, "333" + "4242" + "3")
+  press_at(tab, "333" + "4242" + "3")
   wait_for_beat(tab, 9)
   expect score(tab) == "30"
   for (exits, beat, points, shown) in [
     ("", 10, "90", "The W 423"), ("4233", 13, "90", "The W 423"), ("", 14, "280", "The W 423 ✓"),
     ("4233", 17, "280", "The W 423 ✓"), ("", 18, "340", "The W 423 ✓"),
   ] {
-    tip_at(tab, exits)
+    press_at(tab, exits)
     wait_for_beat(tab, beat)
     expect score(tab) == points and request(tab) == shown
   }
@@ -30,13 +30,13 @@ test "a pattern scores from the beat when it's credited, and its request is tick
 test "once a request is met, the next game asks for another" {
   set_time_limit(120s)
   tab = start_game()
-  tip_at(tab, "423423423")
+  press_at(tab, "423423423")
   expect lose(tab) == ["Score 190", "1 of 6 requests met"]
   expect request(tab) == ""
 
   tab.click("Play again")
   expect score(tab) == "0" and request(tab) == "The Passenger 42"
-  tip_at(tab, "423423423")
+  press_at(tab, "423423423")
   expect lose(tab) == ["Score 90", "0 of 6 requests met"]
 }
 
@@ -44,7 +44,7 @@ test "a request moves on as soon as it's met, and wraps round, even after a relo
   set_time_limit(120s)
   tab = start_game()
   for (exits, next) in [("423423423", "The Passenger 42"), ("42424242", "The W 423")] {
-    tip_at(tab, exits)
+    press_at(tab, exits)
     tab.reload()
     tab.click("Play")
     expect request(tab) == next
@@ -54,17 +54,17 @@ test "a request moves on as soon as it's met, and wraps round, even after a relo
 test "a lesson neither scores nor meets a request, and its pattern still can in the game" {
   set_time_limit(120s)
   tab = start_game()
-  tip_at(tab, "333333")
+  press_at(tab, "333333")
   tab.click("Pattern book")
   tab.click("Learn The W")
-  tip_at(tab, "423423423")
+  press_at(tab, "423423423")
   expect tab.is_visible("New in your book!") and score(tab) == "" and request(tab) == ""
   expect tab.stored(:local, "scores") is none
 
   tab.click("Back to game")
   expect score(tab) == "30" and request(tab) == "The W 423"
   tab.click("Carry on")
-  tip_at(tab, "423423" + "3")
+  press_at(tab, "423423" + "3")
   wait_for_beat(tab, 14)
   expect score(tab) == "220" and request(tab) == "The W 423 ✓"
 }
@@ -77,7 +77,7 @@ test "two tabs that meet the same request move it on once, and each game keeps i
     expect request(tab) == "The W 423"
     if tab.is_visible("Paused") { tab.click("Carry on") }
     tab.click("Steady")
-    tip_at(tab, "423423423")
+    press_at(tab, "423423423")
     expect request(tab) == "The W 423 ✓"
     tab.click("By hand")
   }

@@ -1,0 +1,93 @@
+// Whole games, played by someone who obeys the star, and takes the lowest open exit if there's
+// none.
+import ./coach { advise }
+import ./machine { lowest_exit, ticks_per_exit }
+import ./pattern { Pattern }
+import ./requests { first_requests, lists, requests_after }
+import ./session { Session }
+
+fn is_time_to_press(game: Session) -> Bool {
+  aim = game.machine.aim() else return false
+  game.takes_presses()
+    and aim.exit == (advise(game, false).exit else game.machine.first_open_exit(lowest_exit))
+}
+
+fn turn(edit game: Session, ticks: Int) {
+  for _ in 0..ticks {
+    if not game.is_over() { _ = game.advance() }
+  }
+}
+
+// Tips just as each marble comes level with its exit.
+fn obey(requests: [Pattern]) -> Session {
+  var game = Session.game(requests.list())
+  while not game.is_over() {
+    turn(edit game, ticks_per_exit)
+    while is_time_to_press(game) { _ = game.press() }
+  }
+
+  game
+}
+
+test "obeying the star scores 1860, and 1750 with the requests that come next" {
+  expect obey(first_requests).scorecard.score() == 1860
+  expect obey(requests_after(first_requests)).scorecard.score() == 1750
+}
+
+fn every_set_of_requests() -> List<List<Pattern>> {
+  var sets: List<List<Pattern>> = [[]]
+  for list in lists {
+    sets = sets.flat_map(set => list.map(request => set + [request]))
+  }
+
+  sets
+}
+
+// An exit is lit from a little before its marble is level until a little after, and the coach can
+// change its mind in between, when a beat starts. So this follows every choice of how many presses
+// come before that. Games that have come to the same place are followed only once.
+test "obeying the star meets all six requests and wins without a clash, however the presses are timed" {
+  set_time_limit(300s)
+  sets = every_set_of_requests()
+  expect sets.size == 144
+  for requests in sets {
+    var games = [Session.game(requests)].list()
+    turn(edit games[0], ticks_per_exit / 2)
+    while not games.is_empty() {
+      var next = Map<Text, Session>()
+      for start in games {
+        var early = copy start
+        loop {
+          var game = copy early
+          turn(edit game, ticks_per_exit / 2)
+          while is_time_to_press(game) { _ = game.press() }
+          turn(edit game, ticks_per_exit / 2)
+
+          expect game.clashes == 0 and not game.machine.is_clash_coming()
+          expect game.machine.rollers.all(roller => not roller.has_spilled)
+            and game.machine.beat() < 200
+          if game.is_over() {
+            expect game.has_won and game.scorecard.met_count() == 6
+          } else {
+            next[place_of(game)] = game
+          }
+
+          if not is_time_to_press(early) { break }
+          _ = early.press()
+        }
+      }
+
+      games = next.values()
+    }
+  }
+}
+
+// All that the rest of a game depends on, among games that have run for equally long.
+fn place_of(game: Session) -> Text {
+  rolling = game.machine.rollers.map(roller => "{roller.entered}>{roller.exit}")
+  caught =
+    game.diary.lines.map(line => if line.fate is :caught(marble) { "{marble.exit}" } else { "-" })
+  counts =
+    "{game.lamps} {game.machine.in_play()} {game.machine.hopper.size} {game.scorecard.met_count()}"
+  "{rolling.join(" ")} {caught.join("")} {counts}"
+}
