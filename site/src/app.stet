@@ -54,7 +54,11 @@ view Workbench() {
       class.takes-presses={play.session.takes_presses()}
       on.pointerdown={if event.button == 0 { play.tip() }}
     >
-      <MachinePicture session={play.session} starred={play.advice.exit} presses={play.advice.presses}/>
+      <MachinePicture
+        session={play.session}
+        starred={play.advice.exit}
+        presses={play.advice.presses}
+      />
     </div>
     if play.session.is_over() {
       <Result session={play.session}/>

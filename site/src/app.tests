@@ -1,5 +1,5 @@
 import test_tabs { css, open_blank_tab, wait }
-import ./playing { Ear, advice, figures, open_page, start_game, tip_at, wait_for_exit }
+import ./playing { Ear, advice, figures, most_kept, open_page, start_game, tip_at, wait_for_exit }
 
 with test_tabs, Speaker = Ear {}
 
@@ -90,21 +90,23 @@ test "the page opens on a demo, which a tap on the machine doesn't disturb" {
 test "following the coach lights the lamps, and brings in a fourth marble" {
   set_time_limit(120s)
   tab = start_game()
-  expect figures(tab) == ["0 of 9", "0 of 10", "0"] and advice(tab).contains("exit 3")
+  expect figures(tab) == ["0 of 9", "0 of 10", "0 at Steady"] and advice(tab).contains("exit 3")
 
   // The seventh marble is tipped just before beat 8, by when four have been caught.
   tip_at(tab, "3333333")
-  expect figures(tab) == ["3 of 9", "4 of 10", "3"]
+  expect figures(tab) == ["3 of 9", "4 of 10", "30 at Steady"]
   expect tab.count(css(".lamp.lit")) == 4 and tab.count(css(".lamp")) == 10
 
   tip_at(tab, "333333")
   expect advice(tab) == "A new marble is waiting for an empty beat. Move up to exit 4 to make one."
-  expect tab.count(css(".hopper .marble")) == 1 and figures(tab) == ["3 of 9", "0 of 12", "3"]
+  expect tab.count(css(".hopper .marble")) == 1
+    and figures(tab) == ["3 of 9", "0 of 12", "30 at Steady"]
   expect tab.attribute(css(".cue"), "data-exit") == "4"
 
   tip_at(tab, "44444444")
-  expect figures(tab) == ["4 of 9", "5 of 12", "4"]
+  expect figures(tab) == ["4 of 9", "5 of 12", "70 at Steady"]
     and tab.texts(css(".placard")) == ["The Fountain 4"]
+  expect most_kept(tab) == "You've kept 4 marbles going."
 }
 
 test "two clashes end the game, and it can be played again" {
@@ -118,8 +120,9 @@ test "two clashes end the game, and it can be played again" {
   expect tab.is_visible("You kept 3 marbles going, with 2 clashes.") and tab.is_disabled("Tip")
 
   tab.click("Play again")
-  expect figures(tab) == ["0 of 9", "0 of 10", "3"] and tab.count(css(".hopper .marble")) == 3
-  expect tab.is_focused("Tip")
+  expect figures(tab) == ["0 of 9", "0 of 10", "0 at Steady"]
+    and tab.count(css(".hopper .marble")) == 3
+  expect tab.is_focused("Tip") and most_kept(tab) == "You've kept 3 marbles going."
 }
 
 test "a paused machine stands still, and the press that restarts it tips nothing" {

@@ -21,6 +21,9 @@ pub view Book(on.close) {
           "You've juggled {@classics_found} of the {classics.size} classics, "
           "and {@inventions.size} of your own."
         </p>
+        if progress.most_marbles > 0 {
+          <p>"You've kept {progress.most_marbles.with_noun("marble", "marbles")} going."</p>
+        }
       </hgroup>
       <button class="ghost icon" aria-label="Close" on.click={on.close()}>
         <Icon name={icons.x}/>

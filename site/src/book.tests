@@ -1,5 +1,5 @@
 import test_tabs { BrowserTab, css, wait }
-import ./playing { Ear, advice, figures, open_page, start_game, tip_at, wait_for_exit }
+import ./playing { Ear, advice, figures, most_kept, open_page, start_game, tip_at, wait_for_exit }
 import ./speaker { Speaker }
 
 with test_tabs, Speaker = Ear {}
@@ -20,7 +20,7 @@ test "the book starts with nothing juggled, and watching a pattern doesn't chang
   tab = open_page()
   tab.click("Pattern book")
   expect tab.is_visible("You've juggled 0 of the 31 classics, and 0 of your own.")
-  expect tab.count(css(".book li")) == 31
+  expect tab.count(css(".book li")) == 31 and tab.count(css(".book hgroup p")) == 1
   tab.click("Watch The Tower")
   wait(15s)
   expect tab.texts(css(".placard")) == ["The Tower 753"] and tab.count(css(".stage .marble")) == 5
@@ -77,14 +77,14 @@ test "a game waits while the player reads the book and takes lessons" {
   tip_at(tab, "55555")
   learn(tab, "The Hold")
   tab.click("Back to game")
-  expect tab.is_visible("Paused") and figures(tab) == ["3 of 9", "4 of 10", "3"]
+  expect tab.is_visible("Paused") and figures(tab) == ["3 of 9", "4 of 10", "30 at Steady"]
 }
 
 test "saved entries that aren't patterns, or are the same pattern, aren't counted" {
   tab = open_page()
   tab.store(:local, "progress", `{"found": ["43", "", "x", "342", "423"], "most_marbles": 6}`)
   tab.click("Play")
-  expect juggled(tab) == ["The W"] and figures(tab).last() == "6"
+  expect juggled(tab) == ["The W"] and most_kept(tab) == "You've kept 6 marbles going."
 }
 
 test "the book groups patterns by their marbles" {
@@ -138,7 +138,8 @@ test "a find doesn't erase what another tab has just saved" {
   tip_at(tab, "3333")
   tab.reload()
   tab.click("Play")
-  expect juggled(tab) == ["The Cascade", "The Half Shower"] and figures(tab).last() == "6"
+  expect juggled(tab) == ["The Cascade", "The Half Shower"]
+  expect most_kept(tab) == "You've kept 6 marbles going."
 }
 
 test "a find that can't be saved is reported, and is saved along with the next one" {

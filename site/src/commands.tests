@@ -1,5 +1,7 @@
 import test_tabs { BrowserTab, css, wait }
-import ./playing { Ear, advice, figures, open_page, start_game, tip_at, wait_for_exit }
+import ./playing {
+  Ear, advice, figures, most_kept, open_page, start_game, tally, tip_at, wait_for_exit,
+}
 import ./speaker { Speaker }
 
 with test_tabs, Speaker = Ear {}
@@ -92,17 +94,20 @@ test "a whole game can be won" {
     }
   }
 
-  expect figures(tab) == ["9 of 9", "22 of 22", "9"] and tab.texts(css(".found-count")) == ["7"]
+  expect figures(tab) == ["9 of 9", "22 of 22", "420 at By hand"]
+    and tab.texts(css(".found-count")) == ["7"]
   expect advice(tab) == "All nine marbles are in play, and there's no room for more."
   wait(1s)
   expect tab.is_visible("You kept 9 marbles going, with 0 clashes.")
+  expect tally(tab) == ["Score 420", "0 of 6 requests met", "New best at By hand!"]
   expect tab.texts(css(".result li")) == [
     "The Cascade 3", "The Fountain 4", "Five Cascade 5", "Six Fountain 6", "Seven Cascade 7",
     "Eight Fountain 8", "Full House 9",
   ]
 
   tab.press("n")
-  expect figures(tab) == ["0 of 9", "0 of 10", "9"]
+  expect figures(tab) == ["0 of 9", "0 of 10", "420 at By hand"]
+  expect most_kept(tab) == "You've kept 9 marbles going."
 }
 
 test "each exit chimes its own note, until the page is muted" {

@@ -18,6 +18,8 @@
 
 .figures { display: flex; margin: 0; text-align: center; }
 .figures div { flex: 1; }
+.figures .best { flex: 1.4; }
+.best small { font-size: 0.7em; white-space: nowrap; }
 dt { color: var(--faint); font-size: 0.72rem; letter-spacing: 0.1em; text-transform: uppercase; }
 dd { margin: 0; font: bold 1.2rem var(--font-heading); font-variant-numeric: tabular-nums; }
 

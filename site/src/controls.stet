@@ -48,7 +48,12 @@ view Figures(session: Session) {
   <dl class="figures">
     <div><dt>"In play"</dt><dd>"{session.machine.in_play()} of {most_marbles}"</dd></div>
     <div><dt>"Clean run"</dt><dd>"{session.lamps} of {session.lamp_count()}"</dd></div>
-    <div><dt>"Your best"</dt><dd>"{progress.most_marbles}"</dd></div>
+    <div class="best">
+      <dt>"Your best"</dt>
+      <dd>
+        "{progress.best_at(play.counted_pace)} " <small>"at {play.counted_pace.label}"</small>
+      </dd>
+    </div>
   </dl>
 }
 

@@ -64,7 +64,9 @@ view Star(exit: Exit, presses: Int) {
       transform="translate({layout.side(exit) * 24.0} -32)"
       d="M0 -19 l5.5 12 13 1.5 -9.6 9 2.6 13 -11.5 -6.5 -11.5 6.5 2.6 -13 -9.6 -9 13 -1.5 z"
     />
-    if presses > 1 { <text x={layout.side(exit) * 70.0} y="-14">"×{presses}"</text> }
+    if presses > 1 {
+      <text x={layout.side(exit) * 70.0} y="-14">"×{presses}"</text>
+    }
   </g>
 }
 

@@ -29,7 +29,10 @@ view ResultCard(session: Session) {
     </h2>
     <p class="tally">
       <strong>"Score {session.scorecard.score()}"</strong>
-      <span>"{session.scorecard.met_count()} of {session.scorecard.requests.size} requests met"</span>
+      <span>
+        "{session.scorecard.met_count()} of {session.scorecard.requests.size} requests met"
+      </span>
+      if play.is_new_best { <em>"New best at {play.counted_pace.label}!"</em> }
     </p>
     <p>
       "You kept {session.most_in_play} marbles going, with "

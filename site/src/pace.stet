@@ -14,6 +14,17 @@ pub table Pace | label: Str | beat_ms: F64 {
 
 Pace is Json
 
+table difficulty(pace: Pace) -> Int {
+  :by_hand => 0
+  :gentle  => 1
+  :steady  => 2
+  :brisk   => 3
+}
+
+pub fn easier(first: Pace, second: Pace) -> Pace {
+  if difficulty(first) <= difficulty(second) { first } else { second }
+}
+
 const hand_turn_beat_ms = 400.0
 
 // In a game, each marble after the third takes this much off the length of a beat.

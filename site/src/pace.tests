@@ -19,3 +19,12 @@ test "a demo keeps its pace however many marbles it has, and doesn't wait for a 
   demo = Session.demo(Pattern.parse("9") else panic("not a pattern"))
   expect beat_ms(:steady, demo) == "1400" and not Pace.by_hand.waits_for_hand(demo)
 }
+
+test "by hand is easiest, and then Gentle, Steady and Brisk" {
+  order: List<Pace> = [:by_hand, :gentle, :steady, :brisk]
+  for at, pace in order {
+    for harder in order[at..] {
+      expect easier(pace, harder) == pace and easier(harder, pace) == pace
+    }
+  }
+}

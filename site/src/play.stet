@@ -2,6 +2,7 @@
 import widgets/dialog
 import ./coach { advise }
 import ./machine { ticks_per_exit }
+import ./pace { Pace, easier }
 import ./pattern { Pattern }
 import ./preferences
 import ./progress
@@ -20,6 +21,13 @@ pub live has_game_waiting = @game_set_aside is not none
 
 // The latest pattern of this session, if the player had never juggled it before.
 pub var new_find: Pattern? = none
+
+// These are about the latest game, whether it's on the page or waiting.
+var easiest_tipped_at: Pace? = none
+var best_beaten_at: Pace? = none
+
+pub live counted_pace = @easiest_tipped_at else preferences.pace
+pub live is_new_best = @best_beaten_at == @counted_pace
 
 pub live is_by_hand = preferences.pace.waits_for_hand(@session)
 pub live advice = advise(@session, @is_by_hand)
@@ -45,6 +53,8 @@ pub action start_game() {
   }
 
   @game_set_aside = none
+  @easiest_tipped_at = none
+  @best_beaten_at = none
   begin(Session.game(progress.next_requests))
 }
 
@@ -126,8 +136,20 @@ fn react(events: [Event]) {
       :credited(pattern) => @new_find = if progress.add_pattern(pattern) { pattern } else { none }
       :met_request(request) => progress.note_met(request)
       :beat(_) => progress.note_marbles(@session.most_in_play)
+      :tipped(_) if @session.mode is :game => {
+        @easiest_tipped_at = easier(@counted_pace, preferences.pace)
+      }
       else => {}
     }
+
+    // A tip can make a best too, by moving the game to an easier pace.
+    if @session.mode is :game and event is :credited(_) | :tipped(_) { note_score() }
+  }
+}
+
+fn note_score() {
+  if progress.note_score(@counted_pace, @session.scorecard.score()) {
+    @best_beaten_at = @counted_pace
   }
 }
 

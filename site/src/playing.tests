@@ -38,10 +38,21 @@ pub fn request(tab: BrowserTab) -> Text {
   tab.texts(css(".request dd")).join("") + (if tab.count(css(".tick")) > 0 { " ✓" } else { "" })
 }
 
+pub fn tally(tab: BrowserTab) -> List<Text> { tab.texts(css(".tally > *")) }
+
+// What the pattern book says about the most marbles that have been kept going.
+pub fn most_kept(tab: BrowserTab) -> Text {
+  tab.click("Pattern book")
+  text = tab.texts(css(".book hgroup p + p")).join("")
+  tab.click("Close")
+  text
+}
+
 // How many beats have gone by. The timeline slides left by 28 in each.
 pub fn beats_gone(tab: BrowserTab) -> F64 {
   slide = tab.attribute(css(".timeline > g"), "transform") else panic("there's no timeline")
-  x = slide.strip_prefix("translate(")?.strip_suffix(" 0)")?.to_float() else panic("it has no slide")
+  x = slide.strip_prefix("translate(")?.strip_suffix(" 0)")?.to_float()
+    else panic("it has no slide")
   -x / 28.0
 }
 

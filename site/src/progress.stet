@@ -1,6 +1,7 @@
 // What the player has achieved, which is kept in the browser.
 import json { Json }
 import storage
+import ./pace { Pace }
 import ./pattern { Pattern }
 import ./requests { requests_after }
 
@@ -8,8 +9,12 @@ import ./requests { requests_after }
 data Progress { found: List<Text> = [], most_marbles: Int = 0 }
 Progress is Json
 
-// For each number of marbles, this has the digits of the request that was met last.
-data Scores { last_met: Map<Int, Text> = Map() }
+data Scores {
+  bests: Map<Pace, Int> = Map(),
+  // For each number of marbles, this has the digits of the request that was met last.
+  last_met: Map<Int, Text> = Map(),
+}
+
 Scores is Json
 
 live saved = storage.slot("progress", Progress {})
@@ -41,4 +46,18 @@ pub fn note_marbles(count: Int) {
 
 pub fn note_met(request: Pattern) {
   @scores.change(it => it.last_met[request.marbles()] = request.digits())
+}
+
+pub fn best_at(pace: Pace) -> Int { @scores.value.bests.get(pace) else 0 }
+
+// Returns true if the score is above the best at that pace, which it then replaces.
+pub fn note_score(pace: Pace, score: Int) -> Bool {
+  if score <= best_at(pace) { return false }
+
+  // Another tab may have just saved a better one.
+  @scores.change(it => {
+    is_best = score > (it.bests.get(pace) else 0)
+    if is_best { it.bests[pace] = score }
+    is_best
+  })
 }

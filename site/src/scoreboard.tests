@@ -1,5 +1,5 @@
 import test_tabs { BrowserTab, css, wait }
-import ./playing { Ear, open_page, press_at, request, score, start_game, wait_for_beat }
+import ./playing { Ear, open_page, press_at, request, score, start_game, tally, wait_for_beat }
 import ./speaker { Speaker }
 
 with test_tabs, Speaker = Ear {}
@@ -7,7 +7,7 @@ with test_tabs, Speaker = Ear {}
 fn lose(tab: BrowserTab) -> List<Text> {
   press_at(tab, "43343")
   wait(5s)
-  tab.texts(css(".tally > *"))
+  tally(tab)
 }
 
 test "a pattern scores from the beat when it's credited, and its request is ticked" {
@@ -31,7 +31,7 @@ test "once a request is met, the next game asks for another" {
   set_time_limit(120s)
   tab = start_game()
   press_at(tab, "423423423")
-  expect lose(tab) == ["Score 190", "1 of 6 requests met"]
+  expect lose(tab) == ["Score 190", "1 of 6 requests met", "New best at Steady!"]
   expect request(tab) == ""
 
   tab.click("Play again")
@@ -59,7 +59,7 @@ test "a lesson neither scores nor meets a request, and its pattern still can in 
   tab.click("Learn The W")
   press_at(tab, "423423423")
   expect tab.is_visible("New in your book!") and score(tab) == "" and request(tab) == ""
-  expect tab.stored(:local, "scores") is none
+  expect tab.stored(:local, "scores") == `{"bests":[["steady",30]],"last_met":[]}`
 
   tab.click("Back to game")
   expect score(tab) == "30" and request(tab) == "The W 423"
