@@ -37,8 +37,22 @@ pub view Help(on.close) {
         "Go through the same exits twice or more, using every marble, and the juggler will name the "
         "pattern once they're safely back. Try 4, 2, 3. Real jugglers write it the same way."
       </li>
+      <li>
+        <strong>"Score. "</strong>
+        "A pattern is worth 10 × its marbles × its different digits, so 3 is worth 30 and 423 is "
+        "worth 90. Each counts once in a game, and only your best three for each number of marbles."
+      </li>
+      <li>
+        <strong>"Take requests. "</strong>
+        "The juggler asks for a pattern at each number of marbles from three to eight. Meet it for "
+        "100 more, and your next game asks for the next on the list. The star shows the way, and ×2 "
+        "beside it means two quick presses."
+      </li>
     </ol>
-    <p>"For time to think, set the pace to By hand, and turn the screw yourself."</p>
+    <p>
+      "For time to think, set the pace to By hand, and turn the screw yourself. Each pace has its own "
+      "best score, and a game counts for the easiest one at which you've tipped a marble."
+    </p>
     <shortcuts.Sheet class="wide-only" commands={commands.all}/>
   </dialog.Dialog>
 }

@@ -1,10 +1,13 @@
 // Whole games, played by someone who obeys the star, and takes the lowest open exit if there's
 // none.
+import test_tabs { BrowserTab, css, wait }
 import ./coach { advise }
 import ./machine { lowest_exit, ticks_per_exit }
 import ./pattern { Pattern }
+import ./playing { Ear, figures, open_page, tally }
 import ./requests { first_requests, lists, requests_after }
 import ./session { Session }
+import ./speaker { Speaker }
 
 fn is_time_to_press(game: Session) -> Bool {
   aim = game.machine.aim() else return false
@@ -18,20 +21,53 @@ fn turn(edit game: Session, ticks: Int) {
   }
 }
 
-// Tips just as each marble comes level with its exit.
-fn obey(requests: [Pattern]) -> Session {
-  var game = Session.game(requests.list())
+// Tips just as each marble comes level with its exit. Also returns the keys that do that by hand.
+fn obey(requests: [Pattern]) -> (Session, List<Text>) {
+  var game = Session.game(requests.list()), keys = List<Text>()
   while not game.is_over() {
     turn(edit game, ticks_per_exit)
-    while is_time_to_press(game) { _ = game.press() }
+    keys.push("right")
+    while is_time_to_press(game) {
+      _ = game.press()
+      keys.push("space")
+    }
   }
 
-  game
+  (game, keys)
 }
 
 test "obeying the star scores 1860, and 1750 with the requests that come next" {
-  expect obey(first_requests).scorecard.score() == 1860
-  expect obey(requests_after(first_requests)).scorecard.score() == 1750
+  expect obey(first_requests).0.scorecard.score() == 1860
+  expect obey(requests_after(first_requests)).0.scorecard.score() == 1750
+}
+
+// Wins a game on the page, and returns each request that it showed.
+fn win(tab: BrowserTab, requests: [Pattern]) -> List<Text> {
+  var shown = List<Text>()
+  tab.click("Play")
+  for at, key in obey(requests).1 {
+    tab.press(key)
+    if at % 10 == 0 {
+      shown.push_unique(tab.texts(css(".request .digits")).join(""))
+    }
+  }
+
+  wait(2s)
+  shown.filter(digits => not digits.is_empty())
+}
+
+test "after a win with all six requests, the next game has six more, and a lower score is no best"
+    with test_tabs, Speaker = Ear {} {
+  set_time_limit(300s)
+  tab = open_page()
+  tab.click("By hand")
+  expect win(tab, first_requests) == ["423", "534", "645", "756", "86", "97"]
+  expect tally(tab) == ["Score 1860", "6 of 6 requests met", "New best at By hand!"]
+
+  tab.reload()
+  expect win(tab, requests_after(first_requests)) == ["42", "53", "64", "75", "975", "97"]
+  expect tally(tab) == ["Score 1750", "6 of 6 requests met"]
+  expect figures(tab).last() == "1860 at By hand"
 }
 
 fn every_set_of_requests() -> List<List<Pattern>> {
