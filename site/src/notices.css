@@ -17,8 +17,8 @@
 h2, p { margin: 0; }
 h2 { font-size: 1.6rem; }
 .tally { display: flex; flex-wrap: wrap; align-items: baseline; justify-content: center; gap: 0 14px; }
-.tally strong { color: var(--brass); font: bold 1.3rem var(--font-heading); }
-.tally em { flex-basis: 100%; color: var(--free); font-style: normal; font-weight: bold; }
+.total { color: var(--brass); font: bold 1.3rem var(--font-heading); }
+.new-best { flex-basis: 100%; color: var(--free); font-weight: bold; }
 ul { display: flex; flex-wrap: wrap; justify-content: center; gap: 6px; max-height: 6.5rem; margin: 0; padding: 0; overflow: auto; list-style: none; }
 li { margin: 0; padding: 2px 10px; border-radius: 1rem; color: #3a1d0c; background: var(--cream); }
 .digits { color: var(--paint); font-weight: bold; }

@@ -27,13 +27,13 @@ view ResultCard(session: Session) {
     <h2>
       if session.has_won { "Bravo!" } else { "Down to one marble" }
     </h2>
-    <p class="tally">
-      <strong>"Score {session.scorecard.score()}"</strong>
-      <span>
+    <div class="tally">
+      <p class="total">"Score {session.scorecard.score()}"</p>
+      <p>
         "{session.scorecard.met_count()} of {session.scorecard.requests.size} requests met"
-      </span>
-      if play.is_new_best { <em>"New best at {play.counted_pace.label}!"</em> }
-    </p>
+      </p>
+      if play.is_new_best { <p class="new-best">"New best at {play.counted_pace.label}!"</p> }
+    </div>
     <p>
       "You kept {session.most_in_play} marbles going, with "
       "{session.clashes.with_noun("clash", "clashes")}."
