@@ -21,6 +21,11 @@ claim before progress.add_pattern(added) {
   any Session.advance(_) returned events { events.has(:credited(added)) }
 }
 
+// No request moves on unless a game has met it.
+claim before progress.note_met(met) {
+  any Session.advance(_) returned events { events.has(:met_request(met)) }
+}
+
 // No game is started unless the page has found that there's none to lose, or the player has agreed.
 claim before Session.game(_) {
   play.has_game_to_lose returned false or dialog.confirm returned true

@@ -37,6 +37,13 @@ pub fn advise(session: Session, is_by_hand: Bool) -> Advice {
     }
   }
 
+  // It leads only to the request that's shown, while that's unmet and no clash is on its way.
+  claim if result.request is some(request) {
+    session.request() == request
+      and not session.scorecard.credited.has(request)
+      and not machine.is_clash_coming()
+  }
+
   // While a marble is waiting to go in, only a warning takes the star away.
   claim if session.mode is :game and machine.tick > 0 and not machine.hopper.is_empty() {
     result.exit is not none or result.tone == :bad

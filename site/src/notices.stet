@@ -29,10 +29,10 @@ view ResultCard(session: Session) {
     </h2>
     <div class="tally">
       <p class="total">"Score {session.scorecard.score()}"</p>
-      <p>
-        "{session.scorecard.met_count()} of {session.scorecard.requests.size} requests met"
-      </p>
-      if play.is_new_best { <p class="new-best">"New best at {play.counted_pace.label}!"</p> }
+      <p>"{session.scorecard.met_count()} of {session.scorecard.requests.size} requests met"</p>
+      if play.is_new_best {
+        <p class="new-best">"New best at {play.counted_pace.label}!"</p>
+      }
     </div>
     <p>
       "You kept {session.most_in_play} marbles going, with "

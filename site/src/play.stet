@@ -127,6 +127,11 @@ fn react(events: [Event]) {
     if event is :credited(pattern) { progress.add_pattern(pattern) called }
   }
 
+  // Every request that's met is noted for the next game.
+  claim every event in events {
+    if event is :met_request(request) { progress.note_met(request) called }
+  }
+
   for event in events {
     if preferences.is_sound_on {
       for note in notes_for(event) { Speaker.play(note) }

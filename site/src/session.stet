@@ -56,11 +56,14 @@ pub type Session {
   // A game's row of lamps is full only if it's been won, and is never more than full.
   claim if @has_won { @mode is :game and @lamps == 22 }
   claim if @mode is :game and not @has_won { @lamps < 2 * @machine.marble_count() + 4 }
+  // Lessons and demos never score.
+  claim @mode is :game or @scorecard.credited.is_empty()
 
 pub fn Session.game(take requests: List<Pattern> = first_requests) -> Session {
   claim result.mode is :game and result.machine.marble_count() == 3
   claim result.lamps == 0 and not result.has_won and result.patterns.is_empty()
   claim not result.has_tipped
+  claim result.scorecard.requests == requests and result.scorecard.credited.is_empty()
 
   Session { mode: :game, machine: loaded(first_marbles), scorecard: Scorecard(requests) }
 }
@@ -259,7 +262,27 @@ pub fn Session.advance(edit self) -> List<Event> {
         and (@mode is :demo(_) or result.has(:credited(pattern))))
   }
 
-  // The beat that ends a game is the last that can score.
+  // The scorecard gets just the patterns that are credited, up to the beat that ends the game.
+  claim if @mode is :game {
+    every pattern: Pattern {
+      @scorecard.credited.has(pattern)
+        == ((old @scorecard).credited.has(pattern)
+          or (is_playing and result.has(:credited(pattern))))
+    }
+  }
+
+  // A game's requests never change, and its score never falls, or changes once it's over.
+  claim if @mode is :game {
+    @scorecard.requests == (old @scorecard).requests
+      and @scorecard.points() >= (old @scorecard).points()
+      and (is_playing or identical(@scorecard, old @scorecard))
+  }
+
+  // A request is met just when its pattern is first credited in the game.
+  claim every pattern: Pattern {
+    result.has(:met_request(pattern)) == (is_playing and meets(old @scorecard, result, pattern))
+  }
+
   was_over = @is_over()
   var events = List<Event>()
   if @machine.advance(@may_feed_next()) is some(intake) {
@@ -344,10 +367,31 @@ fn Session.list_patterns(edit self, found: [Pattern]) -> List<Event> {
   events
 }
 
+// Whether these events credit a request for the first time.
+spec fn meets(scorecard: Scorecard, events: [Event], pattern: Pattern) -> Bool {
+  scorecard.requests.has(pattern)
+    and not scorecard.credited.has(pattern)
+    and events.has(:credited(pattern))
+}
+
 // Returns an event for each request that's met.
 fn keep_score(edit scorecard: Scorecard, events: [Event]) -> List<Event> {
+  claim scorecard.requests == (old scorecard).requests
+  claim scorecard.points() >= (old scorecard).points()
+  claim every pattern: Pattern {
+    scorecard.credited.has(pattern)
+      == ((old scorecard).credited.has(pattern) or events.has(:credited(pattern)))
+  }
+
+  claim every event in result { event is :met_request(_) }
+  claim every pattern: Pattern {
+    result.has(:met_request(pattern)) == meets(old scorecard, events, pattern)
+  }
+
   var news = List<Event>()
   for event in events {
+    invariant scorecard.points() >= (old scorecard).points()
+
     if event is :credited(pattern) and scorecard.add(pattern) { news.push(:met_request(pattern)) }
   }
 

@@ -9,6 +9,8 @@ pub data Step { exit: Exit, presses: Int }
 
 // The request has to be for the marbles in play, and no clash may be on its way.
 pub fn next_step(machine: Machine, diary: Diary, request: Pattern) -> Step {
+  claim not machine.has_passed(result.exit) and not machine.would_clash(result.exit)
+
   outlook = Outlook.of(machine)
   spells = spells_of(request)
   var made = trips_made(machine, diary)
@@ -67,6 +69,8 @@ fn contains(trips: [Trip], spell: [Trip]) -> Bool {
 
 // The fewest trips that finish a spell which has been begun. That always beats starting afresh.
 fn rest_of_spell(outlook: Outlook, spells: [List<Trip>], made: [Trip]) -> List<Trip>? {
+  claim if result is some(way) and way.size > 0 { outlook.is_open(way[0]) }
+
   for begun in reverse 1..spells[0].size {
     for spell in spells {
       if made.ends_with(spell[..begun]) and outlook.allows(spell[begun..]) { return spell[begun..] }
@@ -79,8 +83,14 @@ fn rest_of_spell(outlook: Outlook, spells: [List<Trip>], made: [Trip]) -> List<T
 // The fewest trips that lead up to a whole spell, and then the spell. Shorter ways are tried first,
 // and lower exits before higher ones, so the first that's found wins any tie.
 fn fresh_spell(start: Outlook, spells: [List<Trip>]) -> List<Trip> {
+  claim if result.size > 0 { start.is_open(result[0]) }
+
   var ways = Deque.of([(start, List<Trip>())]), seen = Set.of([start])
   while ways.pop_front() is some((outlook, trips)) {
+    invariant every way in ways {
+      if way.1.is_empty() { way.0 == start } else { start.is_open(way.1[0]) }
+    }
+
     if spells.first_where(spell => outlook.allows(spell)) is some(spell) { return trips + spell }
     for exit in outlook.open_exits() {
       next = outlook.after(exit)
@@ -96,6 +106,12 @@ fn fresh_spell(start: Outlook, spells: [List<Trip>]) -> List<Trip> {
 data Outlook { lowest: Exit, taken: List<Int> }
 
 fn Outlook.of(machine: Machine) -> Outlook {
+  claim every exit: Exit {
+    if result.is_open(exit) {
+      not machine.has_passed(exit) and not machine.would_clash(exit)
+    }
+  }
+
   beats = machine.riders.map(rider => rider.entered) + machine.rollers.map(roller => roller.due())
   Outlook {
     lowest: machine.aim()?.exit else lowest_exit,
@@ -134,6 +150,8 @@ fn Outlook.after(self, exit: Trip) -> Outlook {
 
 // Whether marbles can take these trips one after another, with no empty beat between them.
 fn Outlook.allows(self, trips: [Trip]) -> Bool {
+  claim if result and trips.size > 0 { @is_open(trips[0]) }
+
   exit = trips.first() else return true
   @is_open(exit) and (trips.size == 1 or (@gap(exit) == 1 and @after(exit).allows(trips[1..])))
 }
