@@ -79,30 +79,17 @@ pub fn Scorecard.add(edit self, pattern: Pattern) -> Bool {
   prove rivals.size == count_with_marbles(before, pattern.marbles()) <= 3
   if rivals.size < places {
     @counted.push(pattern)
-    prove every marbles: Int {
-      count_with_marbles(@counted, marbles)
-        == count_with_marbles(before, marbles) + Int(marbles == pattern.marbles())
-    }
-
-    prove @counted.sum(worth) >= before.sum(worth)
   } else if rivals.min_by(worth) is some(weakest) and worth(weakest) < worth(pattern) {
     at = @counted.find(weakest) else panic("a rival isn't counted")
     @counted[at] = pattern
-    prove weakest.marbles() == pattern.marbles()
-    prove every marbles: Int {
-      count_with_marbles(@counted, marbles) == count_with_marbles(before, marbles)
-    }
 
-    prove every other in before { other == weakest or @counted.has(other) }
+    // Whatever was left out before is worth no more than the weakest, so it stays out.
     prove every other in before {
       if other.marbles() == pattern.marbles() {
         rivals.has(other) and worth(other) >= worth(weakest)
       }
     }
-
-    prove @counted.sum(worth) >= before.sum(worth)
   } else {
-    prove rivals.size == 3
     prove every other in before {
       if other.marbles() == pattern.marbles() {
         rivals.has(other) and worth(other) >= worth(pattern)

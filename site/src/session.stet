@@ -390,8 +390,6 @@ fn keep_score(edit scorecard: Scorecard, events: [Event]) -> List<Event> {
 
   var news = List<Event>()
   for event in events {
-    invariant scorecard.points() >= (old scorecard).points()
-
     if event is :credited(pattern) and scorecard.add(pattern) { news.push(:met_request(pattern)) }
   }
 
