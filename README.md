@@ -104,8 +104,8 @@ These were decided here.
 - The star is then on the exit that finishes the request in the fewest further presses with no clash
   or spill, counting the trips already made and ignoring any waiting marble. If several tie, as when
   only the catches remain, it's on the lowest. With the screw empty, it's for the next marble to go in.
-- Where that way tips several marbles at the same moment, the star shows the presses left, as "×2".
-  The way ends with the last trip that the request needs, so no press after that is counted.
+- Where that way tips several marbles at the same moment, the star shows the presses left, as "×2"
+  or "×3". The way ends with the last trip that the request needs, so no press after that is counted.
 - Obeying the star from the start, and taking the lowest open exit when there's none, meets all six
   requests and wins without a clash.
 
@@ -155,16 +155,29 @@ These are proved for every input, in the files that are named.
   that it waits for is back, unless a longer round is listed in its place. It stays listed, and in a
   game or a lesson the player is credited when it's first listed.
 
-**The coach** (coach.stet)
+**The score** (scorecard.stet, session.stet)
+
+- A game's score is the worth of the three best patterns for each number of marbles, each counted
+  once, and 100 for each request that's met. It starts at 0 and never falls. What a pattern is worth
+  is only tested.
+- It's worked out from just the patterns that were credited in that game, up to and including the beat
+  that ends it. A lesson or a demo scores nothing.
+- A game's requests never change. One is met just when its pattern is first credited, by that same
+  last beat, and never in a lesson or a demo. Which six a game gets, and which is shown, are only
+  tested.
+
+**The coach** (coach.stet, way.stet)
 
 - In a game, the star is never on an exit that the highest marble has passed or that would clash.
-  It's on the lowest exit that will do, from the one that fills every beat upward. Which advice is
-  given, and that its words name the starred exit, are only tested.
+  Unless it leads to a request, it's on the lowest exit that will do, from the one that fills every
+  beat upward. Which advice is given, and that its words name the starred exit, are only tested.
+- It leads to a request only while that one is unmet and no clash is on its way. That it takes the
+  fewest presses, its count, and where it is while the screw is empty are only tested.
 
 **The page** (app.stet, play.stet)
 
 - The page adds a pattern to the book only if a session has credited it, and passes on every credit
-  in the events that it reacts to.
+  in the events that it reacts to. The same goes for moving on from a request that's been met.
 - It starts a game only after it has looked for one to lose and found none, or the player has agreed.
   Finding that game, and keeping it through a lesson or a demo, are only tested.
 
@@ -183,22 +196,27 @@ diary are checked at run time wherever the compiler couldn't prove them.
 - Turning time, keys and taps into ticks and presses, and all that the page draws and says.
 - What New game asks and how it's answered, and which touches scroll the page.
 - That the page reacts to every event, and how the book saves, lists and names its patterns.
-- The count of clashes, the best score, the order of a session's patterns, and that a pattern which
-  goes on is announced only once.
+- The count of clashes, the most marbles kept going, the order of a session's patterns, and that a
+  pattern which goes on is announced only once.
+- Best scores, the pace that a game counts for, and how they and the next requests are saved.
+- That there's a way to every request, which is tried from every position of the marbles.
+- That obeying the star meets all six requests and wins without a clash. It's tried for all 144 sets
+  of requests, with each press coming either before or after its marble is level with the exit.
 - That a game can be won, and that every pattern in the book can be played.
 - A lesson's cues, lamps, slips and fresh starts, a demo's presses, and the juggler's throws.
 - Which notes are played. Nobody has listened to them.
 
 model.tests also plays generated games on both the real session and a plain model of the rules, and
-compares them after every beat.
+compares them after every beat. way.tests compares the way to a request with a slow search, in
+generated games that stray from it.
 
 ## The code
 
 It's all in site/src. These files have no vars or views.
 
-- machine, run, diary, pattern and session are the rules. history and proofs/ are only for their
-  claims.
-- names, coach, pace and tune decide what's said and heard, and how fast.
+- machine, run, diary, pattern, scorecard, requests and session are the rules. history and proofs/
+  are only for their claims.
+- names, coach, way, pace and tune decide what's said and heard, and how fast.
 - layout, juggling and point are geometry.
 
 play, commands, progress and preferences hold the page's state, and speaker makes the sound. The rest
