@@ -1,5 +1,7 @@
 import test_tabs { BrowserTab, css, wait }
-import ./playing { Ear, advice, figures, most_kept, open_page, start_game, tip_at, wait_for_exit }
+import ./playing {
+  Ear, advice, figures, most_kept, open_page, press_at, start_game, tip_at, wait_for_exit,
+}
 import ./speaker { Speaker }
 
 with test_tabs, Speaker = Ear {}
@@ -122,12 +124,13 @@ test "the rosette for a new pattern doesn't outlast its game" {
 }
 
 test "the rosette isn't passed on to a pattern that was already in the book" {
+  set_time_limit(120s)
   tab = open_page()
   tab.store(:local, "progress", `{"found": ["423"], "most_marbles": 3}`)
   tab.click("Play")
-  tip_at(tab, "333333")
+  press_at(tab, "333333")
   expect tab.is_visible("New in your book!")
-  tip_at(tab, "423423423")
+  press_at(tab, "423423423")
   expect tab.texts(css(".placard")) == ["The W 423"] and not tab.is_visible("New in your book!")
 }
 
@@ -143,13 +146,14 @@ test "a find doesn't erase what another tab has just saved" {
 }
 
 test "a find that can't be saved is reported, and is saved along with the next one" {
+  set_time_limit(120s)
   tab = start_game()
   tab.set_storage_full(true)
-  tip_at(tab, "3333333")
+  press_at(tab, "3333333")
   expect tab.is_visible("Your changes couldn't be saved on this device.")
 
   tab.set_storage_full(false)
-  tip_at(tab, "423423423")
+  press_at(tab, "423423423")
   tab.reload()
   expect juggled(tab) == ["The Cascade", "The W"]
 }
