@@ -21,6 +21,8 @@ each marble at exit 3, once on every beat.
 - An exit that would cause a clash is crossed out, and the timeline shows which beats are taken.
 - The **pattern book** has 31 patterns to watch or learn, and keeps any others that you find. A game
   waits while you take a lesson.
+- Type any pattern's digits in the book's **Try a pattern** box to see what it's worth, and to watch or
+  learn it.
 - There are three speeds, and a game quickens as marbles are added. **By hand**, the screw moves only
   when you turn it, so no timing is needed.
 - Patterns score, and mixed ones score more. The juggler has a **request** for each number of marbles
@@ -117,6 +119,32 @@ These were decided here.
 - The result card gives the score and how many requests were met. It says "New best at Steady!" if the
   game beat the earlier best at the pace that it ended up counting for. A tie doesn't.
 - The pattern book gives the most marbles that the player has kept going.
+
+### Try a pattern
+
+- The box at the top of the pattern book shows a card for the digits as they're typed, with the
+  pattern's marbles and worth. The card gives it as the placard would, so 342 and 423423 both find
+  The W 423.
+- Spaces of any kind are ignored, such as a no-break space in pasted text. A box with nothing else
+  shows nothing.
+- What can't be offered gets the first of these reasons that applies, which a screen reader hears too.
+
+| Typed | It says |
+|-|-|
+| Anything but digits and spaces | Use the digits 0 to 9. |
+| A 1 | There's no exit 1. |
+| Trips that would clash, or come back on a beat marked 0 | Those trips don't fit together. |
+| A round of more than nine beats, once repeats are taken out | A round is at most nine beats. |
+| Fewer than two marbles | A pattern needs at least two marbles. |
+| Trips that the screw can't give, such as 744 | One marble would be stuck behind another on the screw. |
+
+- The last row was decided here. A press tips only the highest marble, and one that went in a beat
+  later is just two exits below it. So in 744, the first 4 is past its exit before the 7 has left.
+  Hands can juggle such a pattern, but neither a demo nor a lesson could.
+- The box is empty each time the book opens, and doesn't take the focus by itself. Keys typed in it
+  never work the game's shortcuts, but Escape closes the book.
+- Looking up or watching a pattern never adds it to the book. Only juggling it does.
+- Nothing that's typed changes a game that's waiting.
 
 ## What's proved, and what's only tested
 
