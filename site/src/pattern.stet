@@ -147,13 +147,22 @@ fn ends_in_rounds(history: [Trip], size: Int, length: Int) -> Bool {
 fn is_juggleable(round: [Trip]) -> Bool {
   claim result == (ends_apart(round) and any trip in round { trip > 0 })
 
-  for later in 0..round.size {
-    for earlier in 0..later {
-      if (later + round[later] - earlier - round[earlier]) % round.size == 0 { return false }
-    }
+  fit_together(round) and round.any(trip => trip > 0)
+}
+
+// Whether no two trips end on the same beat of the round. A 0 takes up its own beat. This makes one
+// pass, since a player can paste in any number of trips.
+pub fn fit_together(round: [Trip]) -> Bool {
+  claim result == ends_apart(round)
+
+  var is_taken = List.filled(round.size, false)
+  for beat, trip in round {
+    end = (beat + trip) % round.size
+    if is_taken[end] { return false }
+    is_taken[end] = true
   }
 
-  round.any(trip => trip > 0)
+  true
 }
 
 fn is_repeat(round: [Trip]) -> Bool {
