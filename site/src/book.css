@@ -20,10 +20,17 @@ li.found { border-color: var(--brass); background: #1b3c3c; }
 h4 { margin: 0; font: bold 0.95rem var(--font-heading); }
 .digits { color: var(--brass); font: bold 0.95rem var(--font-heading); }
 
-svg, .actions { grid-column: 1 / -1; }
+.worth { margin: 0; color: var(--faint); }
+
+.worth, svg, .actions { grid-column: 1 / -1; }
 svg { width: 100%; opacity: 0.45; }
 .found svg { opacity: 1; }
 path { fill: none; stroke: currentColor; stroke-width: 1.6; }
 
 .actions, .stamp { display: flex; align-items: center; gap: 4px; }
 .stamp { margin-left: auto; color: var(--free); font-size: 0.78rem; }
+
+.try { max-width: 340px; }
+.try ul { margin-top: 10px; }
+#reason { margin: 0; color: var(--brass); }
+#reason:not(:empty) { margin-top: 10px; }

@@ -1,10 +1,12 @@
 // The pattern book, which lists the classics and whatever else the player has found.
 import icons { Icon }
 import widgets/dialog
+import ./lookup { look_up }
 import ./names { classics, name_of }
 import ./pattern { Pattern }
 import ./play
 import ./progress
+import ./scorecard { worth }
 import ./session { most_marbles }
 
 live inventions = progress.found.keys().filter(pattern => not classics.has(pattern))
@@ -29,6 +31,7 @@ pub view Book(on.close) {
         <Icon name={icons.x}/>
       </button>
     </header>
+    <TryPattern on.choose={on.close()}/>
     for marbles in 1..=most_marbles {
       patterns = @listed.filter(pattern => pattern.marbles() == marbles)
       if patterns.is_empty() { continue }
@@ -42,13 +45,35 @@ pub view Book(on.close) {
   </dialog.Dialog>
 }
 
-view Card(pattern: Pattern, on.choose) {
+view TryPattern(on.choose) {
+  var typed = ""
+  live answer = look_up(@typed)
+
+  <div class="try">
+    <label>
+      "Try a pattern"
+      <input inputmode="numeric" autocomplete="off" aria-describedby="reason" value={edit @typed}/>
+    </label>
+    // This is here even when it's empty, so that a screen reader hears it change.
+    <p id="reason" role="status">
+      if @answer is :refused(reason) { {reason.text} }
+    </p>
+    if @answer is :found(pattern) {
+      <ul><Card pattern={pattern} shows_worth={true} on.choose={on.choose()}/></ul>
+    }
+  </div>
+}
+
+view Card(pattern: Pattern, shows_worth: Bool = false, on.choose) {
   live is_found = progress.found.has(pattern)
   live name = name_of(pattern)
 
   <li class.found={@is_found}>
     <h4>{@name}</h4>
     <span class="digits">{pattern.digits()}</span>
+    if shows_worth {
+      <p class="worth">"{pattern.marbles()} marbles, worth {worth(pattern)}"</p>
+    }
     <Braid pattern={pattern}/>
     <div class="actions">
       <button
