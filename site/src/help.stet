@@ -48,6 +48,11 @@ pub view Help(on.close) {
         "100 more, and your next game asks for the next on the list. The star shows the way, and ×2 "
         "beside it means two quick presses."
       </li>
+      <li>
+        <strong>"Try a pattern. "</strong>
+        "Type any pattern's digits in the box at the top of the pattern book to see what it's worth, "
+        "and to watch or learn it. It goes in your book once you've juggled it."
+      </li>
     </ol>
     <p>
       "For time to think, set the pace to By hand, and turn the screw yourself. Each pace has its own "

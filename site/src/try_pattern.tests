@@ -183,3 +183,9 @@ test "on a phone, the box and the whole card are in view" {
 
   for part in ["html", ".book", ".try li"] { expect not tab.overflows_horizontally(css(part)) }
 }
+
+test "How to play mentions the box" {
+  tab = open_page()
+  tab.click("How to play")
+  expect tab.has_text(css(".help"), "Try a pattern. Type any pattern's digits in the box")
+}
