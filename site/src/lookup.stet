@@ -1,5 +1,5 @@
 // Reads the digits that a player types, and finds their pattern or says why it can't be offered.
-import ./pattern { Pattern, Trip, fit_together, longest_round }
+import ./pattern { Pattern, Trip, ends_apart, fit_together, is_highest_rotation, longest_round }
 import ./session { fewest_marbles }
 
 // The first of these that applies is the one that's given.
@@ -15,6 +15,8 @@ pub table Reason | text: Str {
 pub type Answer = nothing | found(Pattern) | refused(Reason)
 
 pub fn look_up(typed: Str) -> Answer {
+  claim if result is :found(pattern) { can_be_offered(pattern) }
+
   var trips = List<Trip>()
   for character in typed.chars {
     if character.is_space() { continue }
@@ -25,6 +27,22 @@ pub fn look_up(typed: Str) -> Answer {
 }
 
 fn judge(trips: [Trip]) -> Answer {
+  proved require not trips.is_empty()
+
+  spec has_no_slip = not trips.has(1) and ends_apart(trips)
+  claim (result == :refused(:exit_one)) == trips.has(1)
+  claim (result == :refused(:clash)) == (not trips.has(1) and not ends_apart(trips))
+  claim (result == :refused(:too_long))
+    == (has_no_slip and every size in 1..=9 { not is_whole_rounds(trips, size) })
+
+  claim if result is :found(pattern) { can_be_offered(pattern) }
+
+  // What's found is what was typed, from the start that reads highest and without its repeats.
+  claim if result is :found(pattern) {
+    is_whole_rounds(trips, pattern.trips.size)
+      and is_highest_rotation(pattern.trips, trips[..pattern.trips.size])
+  }
+
   if trips.has(1) { return :refused(:exit_one) }
   if not fit_together(trips) { return :refused(:clash) }
   size = round_size(trips) else return :refused(:too_long)
@@ -38,6 +56,12 @@ fn judge(trips: [Trip]) -> Answer {
 
 // The beats in a round once its repeats are taken out, or none if that's still too many.
 fn round_size(trips: [Trip]) -> Int? {
+  proved require not trips.is_empty()
+  claim if result is some(size) { size <= 9 and is_whole_rounds(trips, size) }
+  claim every size in 1..=9 {
+    if is_whole_rounds(trips, size) { result is some(shortest) and shortest <= size }
+  }
+
   for size in 1..=longest_round {
     if trips.size % size == 0 and trips[size..] == trips[..trips.size - size] { return size }
   }
@@ -48,11 +72,41 @@ fn round_size(trips: [Trip]) -> Int? {
 // Only the highest marble can be tipped, and one that went in a beat later is two exits below it.
 // So in 744, the first 4 is carried past its exit before the 7 has left.
 fn gets_stuck(pattern: Pattern) -> Bool {
+  claim result == not leave_in_order(pattern)
+
   for beat, trip in pattern.trips {
-    for later in 1..=trip / 2 {
-      if 0 < pattern.trip_on(beat + later) < trip - 2 * later { return true }
+    for later in beat + 1..=beat + trip / 2 {
+      if 0 < pattern.trip_on(later) < trip - 2 * (later - beat) { return true }
     }
   }
 
   false
+}
+
+// The machine has an exit for each trip, the round is short enough to be credited, and no marble
+// has to overtake another.
+spec fn can_be_offered(pattern: Pattern) -> Bool {
+  not pattern.trips.has(1)
+    and pattern.trips.size <= 9
+    and 2 <= pattern.marbles() <= 9
+    and leave_in_order(pattern)
+}
+
+// The trips are one round of this size, over and over.
+spec fn is_whole_rounds(trips: [Trip], size: Int) -> Bool {
+  1 <= size <= trips.size
+    and trips.size % size == 0
+    and every at in size..trips.size { trips[at] == trips[at - size] }
+}
+
+// No marble is level with its exit before one that went in earlier. Time is in half beats here,
+// since a marble climbs one exit in each.
+spec fn leave_in_order(pattern: Pattern) -> Bool {
+  every first in 0..pattern.trips.size {
+    every second: Int {
+      if second > first and pattern.trip_on(second) > 0 {
+        2 * first + pattern.trips[first] <= 2 * second + pattern.trip_on(second)
+      }
+    }
+  }
 }

@@ -192,7 +192,7 @@ fn highest_rotation(round: [Trip]) -> List<Trip> {
 
 spec fn started_at(round: [Trip], start: Int) -> [Trip] { round[start..] + round[..start] }
 
-spec fn is_highest_rotation(trips: [Trip], round: [Trip]) -> Bool {
+pub spec fn is_highest_rotation(trips: [Trip], round: [Trip]) -> Bool {
   (any start in 0..round.size { trips == started_at(round, start) })
     and (every start in 0..round.size { started_at(round, start) <= trips })
 }
@@ -202,7 +202,7 @@ spec fn is_round(round: [Trip]) -> Bool {
   (any trip in round { trip > 0 }) and ends_apart(round) and is_shortest(round)
 }
 
-spec fn ends_apart(round: [Trip]) -> Bool {
+pub spec fn ends_apart(round: [Trip]) -> Bool {
   every later in 0..round.size {
     every earlier in 0..later {
       (later + round[later] - earlier - round[earlier]) % round.size != 0
