@@ -1,6 +1,11 @@
 // Reads the digits that a player types, and finds their pattern or says why it can't be offered.
-import ./pattern { Pattern, Trip, ends_apart, fit_together, is_highest_rotation, longest_round }
+import ./pattern {
+  Pattern, Trip, ends_apart, fit_together, is_highest_rotation, is_round, longest_round,
+  round_from_its_pattern,
+}
 import ./session { fewest_marbles }
+
+part proofs/lookup
 
 // The first of these that applies is the one that's given.
 pub table Reason | text: Str {
@@ -41,6 +46,23 @@ fn judge(trips: [Trip]) -> Answer {
   claim if result is :found(pattern) {
     is_whole_rounds(trips, pattern.trips.size)
       and is_highest_rotation(pattern.trips, trips[..pattern.trips.size])
+  }
+
+  // One round of any pattern that can be offered finds it, from whichever start.
+  claim every pattern: Pattern {
+    if can_be_offered(pattern) and is_highest_rotation(pattern.trips, trips) {
+      result == :found(pattern)
+    }
+  }
+
+  prove every pattern: Pattern {
+    if is_highest_rotation(pattern.trips, trips) {
+      ends_apart(trips)
+        and Pattern.of(trips) == pattern
+        and every size in 1..trips.size { not is_whole_rounds(trips, size) }
+    }
+  } by {
+    one_round_has_no_repeats(pattern, trips)
   }
 
   if trips.has(1) { return :refused(:exit_one) }

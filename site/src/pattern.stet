@@ -198,7 +198,7 @@ pub spec fn is_highest_rotation(trips: [Trip], round: [Trip]) -> Bool {
 }
 
 // These trips can be one round of a pattern.
-spec fn is_round(round: [Trip]) -> Bool {
+pub spec fn is_round(round: [Trip]) -> Bool {
   (any trip in round { trip > 0 }) and ends_apart(round) and is_shortest(round)
 }
 
@@ -222,6 +222,19 @@ pub proof fn same_wherever_it_starts(round: [Trip], start: Int) {
   round_from_any_start(round, start)
   if Pattern.of(round) is some(first) and Pattern.of(rotated(round, start)) is some(second) {
     one_highest_rotation(round, start, first.trips, second.trips)
+  }
+}
+
+// Whichever start a pattern is written from, those trips are a round, and give that pattern back.
+pub proof fn round_from_its_pattern(pattern: Pattern, round: [Trip]) {
+  require is_highest_rotation(pattern.trips, round)
+  claim is_round(round) and Pattern.of(round) == pattern
+
+  round_is_rotation(round, pattern.trips)
+  prove every start in 0..round.size {
+    if round == started_at(pattern.trips, start) { is_round(round) }
+  } by {
+    stays_round(pattern.trips, start)
   }
 }
 
