@@ -89,6 +89,8 @@ proof fn stays_shortest(round: [Trip], start: Int) {
   size = round.size
   moved = started_at(round, start)
   back = wrapped(size - start, size)
+
+  // A repeat in the moved round would still be one when it's moved back.
   prove every at in 1..size { started_at(moved, at) != moved } by {
     rotations_add_up(moved, at, back, wrapped(at + back, size))
   }
