@@ -1,3 +1,4 @@
+import ./juggling { ball_positions }
 import ./machine { ticks_per_beat }
 import ./names { classics }
 import ./session { Session }
@@ -87,6 +88,7 @@ fn expect_plain_answer(digits: Str) {
   if look_up(digits) is :found(pattern) {
     demo = Session.demo(pattern)
     expect demo.patterns.last() == pattern and demo.machine.in_play() == pattern.marbles()
+    expect ball_positions(pattern, 0.0).size == pattern.marbles()
   }
 }
 
