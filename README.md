@@ -202,6 +202,17 @@ These are proved for every input, in the files that are named.
 - It leads to a request only while that one is unmet and no clash is on its way. That it takes the
   fewest presses, its count, and where it is while the screw is empty are only tested.
 
+**Try a pattern** (lookup.stet)
+
+- A pattern that's offered has no 1, at most nine beats and two to nine marbles, and none of them
+  comes level with its exit before one that went in earlier. That its demo and lesson then work is
+  only tested.
+- It's the trips that were read from the box, without their repeats and from the start that reads
+  highest. One round of any such pattern finds it, from whichever start.
+- The reasons about a 1, trips that don't fit and a long round are each given just when they're the
+  first to apply to those trips. Reading the trips from the text, the other three reasons, and that
+  several rounds find a pattern too are only tested.
+
 **The page** (app.stet, play.stet)
 
 - The page adds a pattern to the book only if a session has credited it, and passes on every credit
@@ -223,6 +234,7 @@ diary are checked at run time wherever the compiler couldn't prove them.
 
 - Turning time, keys and taps into ticks and presses, and all that the page draws and says.
 - What New game asks and how it's answered, and which touches scroll the page.
+- That keys typed in the book's box work no shortcut, and leave a waiting game as it was.
 - That the page reacts to every event, and how the book saves, lists and names its patterns.
 - The count of clashes, the most marbles kept going, the order of a session's patterns, and that a
   pattern which goes on is announced only once.
@@ -236,7 +248,9 @@ diary are checked at run time wherever the compiler couldn't prove them.
 
 model.tests also plays generated games on both the real session and a plain model of the rules, and
 compares them after every beat. way.tests compares the way to a request with a slow search, in
-generated games that stray from it.
+generated games that stray from it. lookup.tests compares the box's answers with a slow reading of its
+table, which plays each pattern's lesson to see if the screw can do it. It tries all entries of up to
+four digits, and generated longer ones.
 
 ## The code
 
@@ -244,7 +258,8 @@ It's all in site/src. These files have no vars or views.
 
 - machine, run, diary, pattern, scorecard, requests and session are the rules. history and proofs/
   are only for their claims.
-- names, coach, way, pace and tune decide what's said and heard, and how fast.
+- names, coach, way, pace and tune decide what's said and heard, and how fast. lookup reads the
+  digits that are typed in the book.
 - layout, juggling and point are geometry.
 
 play, commands, progress and preferences hold the page's state, and speaker makes the sound. The rest
@@ -252,4 +267,5 @@ are views, starting from app.
 
 The page uses Stet's look, icons, dialogs, shortcuts and tooltips. It leaves out toasts, since news
 belongs on the juggler's placard and a toast would cover the Tip button. It also leaves out
-extra/data_table, since the book is a set of picture cards with nothing to sort or filter.
+extra/data_table, since the book is a set of picture cards with nothing to sort or filter. "Try a pattern" is
+a plain field and not a combobox, since it takes any digits and has no list to pick from.
