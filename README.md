@@ -159,17 +159,19 @@ These are proved for every input, in the files that are named.
   went in on the same beat. In a game, a waiting marble takes the first beat that no other needs.
 - There's a clash exactly when two or more marbles are due together, and one of them gets in. Turning
   the screw loses no marble in any other way.
-- The rule behind the crossed-out exits is right: a press that it warns of sets up a clash, and one
-  that it doesn't can't be the first to. The top exit is always safe, and the machine never starts a
-  clash by feeding or spilling a marble.
+- While no clash is on its way, a press sets one up just when the rule for crossing out exits says
+  that it will, and feeding or spilling a marble never does. The top exit is always safe.
 
 **A game** (run.stet, session.stet)
 
 - It starts with three marbles, and is over just when it's been won or is down to one. Until then,
   every press reaches the machine.
-- It's marked as tipped by the first press that tips a marble, and by nothing else, and stays so.
-- On each beat the lamps change just as the rules above say. They never change between beats or
-  after the game is over, and their row is full only in a game that's been won.
+- It remembers whether the player has tipped a marble, which New game needs to know. A spill doesn't
+  count.
+- During a run, the lamps change on each beat just as the rules above say. They're all out while a
+  marble is waiting. That they're still out as the last waiting marble goes in is only tested.
+- The lamps never change between beats or after the game is over, and their row is full only in a
+  game that's been won.
 - The catch that lights a run's last lamp always adds one marble, or wins the game if there are nine.
   Nothing else adds a marble or wins, and there are never more than nine.
 
@@ -179,9 +181,9 @@ These are proved for every input, in the files that are named.
   pattern ever end on the same beat, however long it's juggled.
 - A pattern is credited only if the marbles really took its trips, for as long as the rules ask, with
   no clash or spill among them. A demo credits nothing.
-- Every pattern that they do juggle, from whichever start, is listed on the beat when the last marble
-  that it waits for is back, unless a longer round is listed in its place. It stays listed, and in a
-  game or a lesson the player is credited when it's first listed.
+- No pattern is missed, whichever start it's juggled from. The first time in a game or a lesson, it's
+  credited as soon as the marbles that it waits for are back, unless a longer round ended on the same
+  beat. It then stays in the list of patterns juggled.
 
 **The score** (scorecard.stet, session.stet)
 
@@ -197,16 +199,17 @@ These are proved for every input, in the files that are named.
 **The coach** (coach.stet, way.stet)
 
 - In a game, the star is never on an exit that the highest marble has passed or that would clash.
-  Unless it leads to a request, it's on the lowest exit that will do, from the one that fills every
-  beat upward. Which advice is given, and that its words name the starred exit, are only tested.
-- It leads to a request only while that one is unmet and no clash is on its way. That it takes the
-  fewest presses, its count, and where it is while the screw is empty are only tested.
+  Unless the star is for a request, it's on the exit that fills every beat, or else the lowest open
+  one above that.
+- The star is for a request only while that request is unmet and no clash is on its way. That
+  following it meets the request, and in the fewest presses, is only tested.
+- Which advice is given, whether it has a star, and that its words name the starred exit are only
+  tested. So are the star's count of presses, and where it is for a request while the screw is empty.
 
 **Try a pattern** (lookup.stet)
 
-- A pattern that's offered has no 1, at most nine beats and two to nine marbles, and none of them
-  comes level with its exit before one that went in earlier. That its demo and lesson then work is
-  only tested.
+- A pattern that's offered has no 1, at most nine beats and two to nine marbles, and no marble would
+  be stuck behind another on the screw. That its demo and lesson then work is only tested.
 - It's the trips that were read from the box, without their repeats and from the start that reads
   highest. One round of any such pattern finds it, from whichever start.
 - The reasons about a 1, trips that don't fit and a long round are each given just when they're the
@@ -215,8 +218,8 @@ These are proved for every input, in the files that are named.
 
 **The page** (app.stet, play.stet)
 
-- The page adds a pattern to the book only if a session has credited it, and passes on every credit
-  in the events that it reacts to. The same goes for moving on from a request that's been met.
+- The page hands the book a pattern only if a game or a lesson has credited it, and moves on from a
+  request only if a game has met it. It does so for every one that it hears of.
 - It starts a game only after it has looked for one to lose and found none, or the player has agreed.
   Finding that game, and keeping it through a lesson or a demo, are only tested.
 
@@ -225,8 +228,8 @@ Those rest on Stet's experimental model of a page.
 What the marbles really did is a history of the intake, which the machine keeps for proofs alone.
 history.stet has the words in which the claims read it.
 
-**Where the proofs stop.** Apart from the page's, they cover one session, from the ticks and presses
-that it's given to the events that it returns. They say nothing about a call that panics or never
+**Where the proofs stop.** Apart from the page's, they cover one game, lesson or demo, from the ticks
+and presses that it's given to what it reports. They say nothing about a call that panics or never
 ends. Indexes, sums, a lesson's limit of nine marbles, and that a returning marble has a line in the
 diary are checked at run time wherever the compiler couldn't prove them.
 
@@ -235,8 +238,9 @@ diary are checked at run time wherever the compiler couldn't prove them.
 - Turning time, keys and taps into ticks and presses, and all that the page draws and says.
 - What New game asks and how it's answered, and which touches scroll the page.
 - That keys typed in the book's box work no shortcut, and leave a waiting game as it was.
-- That the page reacts to every event, and how the book saves, lists and names its patterns.
-- The count of clashes, the most marbles kept going, the order of a session's patterns, and that a
+- That the page hears of every credit and every request that's met.
+- How the book saves, lists and names its patterns.
+- The count of clashes, the most marbles kept going, the order of the patterns juggled, and that a
   pattern which goes on is announced only once.
 - Best scores, the pace that a game counts for, and how they and the next requests are saved.
 - That there's a way to every request, which is tried from every position of the marbles.
