@@ -86,3 +86,18 @@ pub fn press_at(tab: BrowserTab, exits: Str) {
     tab.press("space")
   }
 }
+
+// Scores 30 and then loses, with Space alone. It returns just after the clash.
+pub fn make_losing_tips(tab: BrowserTab) {
+  press_at(tab, "333543")
+  wait_for_end(tab)
+}
+
+pub fn wait_for_end(tab: BrowserTab) {
+  for _ in 0..200 {
+    if tab.is_disabled("Tip") { return }
+    wait(100ms)
+  }
+
+  panic("the game didn't end")
+}
