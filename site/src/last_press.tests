@@ -1,6 +1,6 @@
 // What Space does once a game is over, when the player may still be keeping the beat.
 import test_tabs { BrowserTab, css, wait }
-import ./playing { Ear, make_losing_tips, press_at, score, start_game, tally }
+import ./playing { Ear, lose_by_hand, make_losing_tips, press_at, score, start_game, tally }
 import ./speaker { Speaker }
 
 with test_tabs, Speaker = Ear {}
@@ -42,4 +42,91 @@ test "one more Space doesn't open the book, pause the finished game or turn the 
   wait(1s)
   expect tally(tab) == first_loss and not tab.is_visible(css(".book")) and tab.is_visible("Pause")
   expect tab.is_visible("Unmute") == buttons.has("Mute")
+}
+
+// Pressing one of these changes what the page shows, unless it's the pace that's already chosen.
+table Button | selector: Str {
+  pace       | ".segmented > :first-child"
+  book       | ".book-button"
+  pause      | ".tools :nth-child(1 of button)"
+  new_game   | ".tools :nth-child(2 of button)"
+  sound      | ".tools :nth-child(3 of button)"
+  help       | ".tools :nth-child(4 of button)"
+}
+
+type Press = plain | shifted | held
+type Move = go_to(Button) | press(Press) | open_book | open_help | leave_tab | wait
+
+fn press_space(tab: BrowserTab, press: Press) {
+  match press {
+    :plain => tab.press("space")
+    :shifted => tab.press("shift+space")
+    :held => {
+      tab.key_down("space")
+      tab.key_repeat("space")
+      tab.key_up("space")
+    }
+  }
+}
+
+// A dialog and another tab both take the focus and hand it back, which isn't a move of the
+// player's.
+test "once a game is over, Space presses a button just if the focus has been moved to it since" (
+  left_on: Button,
+  moves: [Move; 8],
+) {
+  set_time_limit(120s)
+  tab = start_game()
+
+  // The second game shows that a move in the first no longer counts.
+  for _ in 0..2 {
+    tab.click("By hand")
+    tab.focus(css(left_on.selector))
+    lose_by_hand(tab)
+
+    var has_moved = false
+    for move in moves.list() + [Move.press(:plain)] {
+      match move {
+        :go_to(button) => {
+          if not tab.is_focused(css(button.selector)) { has_moved = true }
+          tab.focus(css(button.selector))
+        }
+        :press(press) => {
+          before = tab.screen()
+          is_chosen_pace = tab.count(css("[aria-pressed=true]:focus")) > 0
+          press_space(tab, press)
+          expect (tab.screen() != before) == (has_moved and not is_chosen_pace)
+          if tab.is_visible(css("dialog")) { tab.press("escape") }
+          if tab.is_enabled("Tip") { break }
+        }
+        :open_book | :open_help => {
+          tab.press(if move == :open_book { "b" } else { "?" })
+          tab.press("escape")
+        }
+        :leave_tab => {
+          tab.hide()
+          tab.show()
+        }
+        :wait => wait(1s)
+      }
+    }
+
+    tab.press("n")
+  }
+}
+
+test "once a game is over, Enter still presses the button that was left with the focus" {
+  set_time_limit(120s)
+  tab = lose_after_clicking(["Mute"])
+  tab.press("enter")
+  expect tab.is_visible("Mute")
+}
+
+test "once a game is over, Space still presses a dialog's button, and then nothing behind it" {
+  set_time_limit(120s)
+  tab = lose_after_clicking(["Mute"])
+  tab.press("b")
+  expect tab.is_visible(css(".book"))
+  for _ in 0..2 { tab.press("space") }
+  expect not tab.is_visible(css(".book")) and tab.is_visible("Unmute")
 }

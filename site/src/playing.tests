@@ -101,3 +101,10 @@ pub fn wait_for_end(tab: BrowserTab) {
 
   panic("the game didn't end")
 }
+
+// Loses a new game By hand, with a clash of three. It takes no frames, so it's quick in Chromium.
+pub fn lose_by_hand(tab: BrowserTab) {
+  keys = "right ".repeat(6) + "space right space right space" + " right".repeat(5)
+  for key in keys.words() { tab.press(key) }
+  expect tab.is_disabled("Tip")
+}
