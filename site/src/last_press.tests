@@ -1,6 +1,8 @@
 // What Space does once a game is over, when the player may still be keeping the beat.
 import test_tabs { BrowserTab, css, wait }
-import ./playing { Ear, lose_by_hand, make_losing_tips, press_at, score, start_game, tally }
+import ./playing {
+  Ear, has_scrolled, is_in_view, lose_by_hand, make_losing_tips, press_at, score, start_game, tally,
+}
 import ./speaker { Speaker }
 
 with test_tabs, Speaker = Ear {}
@@ -129,4 +131,16 @@ test "once a game is over, Space still presses a dialog's button, and then nothi
   expect tab.is_visible(css(".book"))
   for _ in 0..2 { tab.press("space") }
   expect not tab.is_visible(css(".book")) and tab.is_visible("Unmute")
+}
+
+test "in a narrow window, one more Space leaves the result in view, and then the next game" {
+  set_time_limit(120s)
+  tab = start_game()
+  tab.resize(683, 650)
+  make_losing_tips(tab)
+  tab.press("space")
+  wait(1s)
+  expect not has_scrolled(tab) and is_in_view(tab, ".result", 683, 650)
+  tab.press("n")
+  expect score(tab) == "0" and is_in_view(tab, ".machine", 683, 650)
 }

@@ -4,7 +4,7 @@ import test_tabs { BrowserTab, css, wait }
 import ./coach { advise }
 import ./machine { lowest_exit, ticks_per_exit }
 import ./pattern { Pattern }
-import ./playing { Ear, figures, open_page, tally }
+import ./playing { Ear, figures, has_scrolled, is_in_view, open_page, tally, wait_for_end }
 import ./requests { first_requests, lists, requests_after }
 import ./session { Session }
 import ./speaker { Speaker }
@@ -68,6 +68,32 @@ test "after a win with all six requests, the next game has six more, and a lower
   expect win(tab, requests_after(first_requests)) == ["42", "53", "64", "75", "975", "97"]
   expect tally(tab) == ["Score 1750", "6 of 6 requests met"]
   expect figures(tab).last() == "1860 at By hand"
+}
+
+test "in a narrow window, a win stays in view however often Space is pressed after it"
+    with test_tabs, Speaker = Ear {} {
+  set_time_limit(300s)
+  tab = open_page()
+  tab.resize(720, 790)
+  tab.click("By hand")
+  tab.click("Play")
+  keys = obey(first_requests).1
+  for at, key in keys {
+    tab.press(key)
+    if at == keys.find("space") {
+      tab.click("New game")
+      tab.click("Keep my game")
+    }
+  }
+
+  wait_for_end(tab)
+  for _ in 0..3 {
+    tab.press("space")
+    wait(500ms)
+  }
+
+  expect tab.is_visible("Bravo!") and tally(tab)[..2] == ["Score 1860", "6 of 6 requests met"]
+  expect not has_scrolled(tab) and is_in_view(tab, ".result", 720, 790)
 }
 
 fn every_set_of_requests() -> List<List<Pattern>> {

@@ -108,3 +108,12 @@ pub fn lose_by_hand(tab: BrowserTab) {
   for key in keys.words() { tab.press(key) }
   expect tab.is_disabled("Tip")
 }
+
+pub fn has_scrolled(tab: BrowserTab) -> Bool { tab.bounding_box(css(".page")).y < 0.0 }
+
+// Whether all of each match is inside a window of this size.
+pub fn is_in_view(tab: BrowserTab, selector: Str, width: Int, height: Int) -> Bool {
+  tab.bounding_boxes(css(selector)).all(box => {
+    0.0 <= box.x <= F64(width) - box.width and 0.0 <= box.y <= F64(height) - box.height
+  })
+}

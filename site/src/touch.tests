@@ -1,6 +1,6 @@
 // What a finger does on a small phone, where the page is taller than the window.
 import test_tabs { BrowserTab, css, open_blank_tab, wait }
-import ./playing { Ear, tip_at, wait_for_exit }
+import ./playing { Ear, has_scrolled, tip_at, wait_for_exit }
 import ./speaker { Speaker }
 
 with test_tabs, Speaker = Ear {}
@@ -13,8 +13,6 @@ fn open_phone() -> BrowserTab {
   tab.set_frame_rate(10)
   tab
 }
-
-fn has_scrolled(tab: BrowserTab) -> Bool { tab.bounding_box(css(".page")).y < 0.0 }
 
 test "a finger that slides on the machine tips one marble as it lands, and doesn't scroll" {
   set_time_limit(120s)
