@@ -144,3 +144,30 @@ test "in a narrow window, one more Space leaves the result in view, and then the
   tab.press("n")
   expect score(tab) == "0" and is_in_view(tab, ".machine", 683, 650)
 }
+
+// There's a window for each layout that's taller than it.
+test "wherever the focus is, Space never scrolls a finished game, though other keys do" {
+  set_time_limit(120s)
+  (width, height) = each((320, 568), (683, 650), (568, 320), (844, 390))
+  tab = start_game()
+  tab.resize(width, height)
+  tab.click("By hand")
+  tab.focus("Tip")
+  lose_by_hand(tab)
+
+  // The focus is first left on Tip, and then moved to something that isn't a button.
+  for is_card_clicked in [false, true] {
+    if is_card_clicked { tab.click(css(".result h2")) }
+    for is_scrolled in [false, true] {
+      tab.press(if is_scrolled { "down" } else { "home" })
+      wait(300ms)
+      expect has_scrolled(tab) == is_scrolled
+      top = tab.bounding_box(css(".page")).y
+      for press in Press.all {
+        press_space(tab, press)
+        wait(200ms)
+        expect tab.bounding_box(css(".page")).y == top
+      }
+    }
+  }
+}
