@@ -71,6 +71,9 @@ These were decided here.
 - While the machine takes presses, paused or not, it's a button like Tip: a touch on either counts as
   it lands, and never scrolls the page. The rest of the page scrolls, and so does the machine in a
   demo or once a game is over.
+- Once a game is over, Space presses a button only if the player has moved the focus to it since, and
+  never scrolls the page. That goes for Shift+Space too. It isn't a move when a dialog or another
+  window hands the focus back. Enter, the other keys and the dialogs work as they always do.
 
 ### The score
 
@@ -237,6 +240,7 @@ diary are checked at run time wherever the compiler couldn't prove them.
 
 - Turning time, keys and taps into ticks and presses, and all that the page draws and says.
 - What New game asks and how it's answered, and which touches scroll the page.
+- What Space does once a game is over.
 - That keys typed in the book's box work no shortcut, and leave a waiting game as it was.
 - That the page hears of every credit and every request that's met.
 - How the book saves, lists and names its patterns.
@@ -266,8 +270,8 @@ It's all in site/src. These files have no vars or views.
   digits that are typed in the book.
 - layout, juggling and point are geometry.
 
-play, commands, progress and preferences hold the page's state, and speaker makes the sound. The rest
-are views, starting from app.
+play, commands, progress and preferences hold the page's state, last_press keeps a stray Space from a
+finished game, and speaker makes the sound. The rest are views, starting from app.
 
 The page uses Stet's look, icons, dialogs, shortcuts and tooltips. It leaves out toasts, since news
 belongs on the juggler's placard and a toast would cover the Tip button. It also leaves out

@@ -1,5 +1,6 @@
 // The things that have a key, and the dialogs that some of them open.
 import widgets/shortcuts { Command }
+import ./last_press
 import ./play
 import ./preferences
 import ./speaker { Speaker }
@@ -25,6 +26,7 @@ pub live all: List<Command<Action>> = [
 live available = @all.filter(command => command.id != :tip or play.session.takes_presses())
 
 pub fn hear(key: KeyEvent) {
+  last_press.hold_back(key)
   action = @listener.press(key, @available) else return
   if action == :turn or not key.repeat { run(action) }
 }

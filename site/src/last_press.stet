@@ -1,0 +1,35 @@
+// A player who is keeping the beat presses Space again after the game has ended. The browser would
+// take that as a press of whichever button has the focus, or else scroll the page.
+import browser
+import ./play
+
+// What had the focus as the game ended, until the player moves it.
+var left_with_focus: browser.Element? = none
+
+task watch_focus {
+  run while play.session.is_over()
+
+  @left_with_focus = document.active_element
+
+  // A dialog only borrows the focus, and so does another window.
+  document.on_focusin(_ => {
+    focused = document.active_element else return
+    if focused != @left_with_focus and not focused.matches("dialog, dialog *") {
+      @left_with_focus = none
+    }
+  })
+
+  await sleep(forever)  // The listener lasts only as long as this task.
+}
+
+// Once a game is over, Space only presses a button that the player has gone to since.
+pub fn hold_back(key: KeyEvent) {
+  if key.key == " " and play.session.is_over() and not is_on_chosen_button() {
+    key.prevent_default()
+  }
+}
+
+fn is_on_chosen_button() -> Bool {
+  focused = document.active_element else return false
+  focused.matches("button") and focused != @left_with_focus
+}
