@@ -71,6 +71,9 @@ These were decided here.
 - While the machine takes presses, paused or not, it's a button like Tip: a touch on either counts as
   it lands, and never scrolls the page. The rest of the page scrolls, and so does the machine in a
   demo or once a game is over.
+- "Paused" and "Carry on" are in the machine's top left corner. In a window of 320 pixels wide or more
+  they cover none of the screw, its marbles, the exits' numbers, the star or the Tip button, and the
+  machine stays where it was.
 - Once a game is over, Space presses a button only if the player has moved the focus to it since, and
   never scrolls the page. That goes for Shift+Space too. It isn't a move when a dialog or another
   window hands the focus back. Enter, the other keys and the dialogs work as they always do.
@@ -240,7 +243,7 @@ diary are checked at run time wherever the compiler couldn't prove them.
 
 - Turning time, keys and taps into ticks and presses, and all that the page draws and says.
 - What New game asks and how it's answered, and which touches scroll the page.
-- What Space does once a game is over.
+- What Space does once a game is over, and that "Paused" hides nothing on the screw.
 - That keys typed in the book's box work no shortcut, and leave a waiting game as it was.
 - That the page hears of every credit and every request that's met.
 - How the book saves, lists and names its patterns.
