@@ -70,7 +70,7 @@ test "after a win with all six requests, the next game has six more, and a lower
   expect figures(tab).last() == "1860 at By hand"
 }
 
-test "in a narrow window, a win stays in view however often Space is pressed after it"
+test "in a narrow window, a win stays in view and quiet, however often Space is pressed after it"
     with test_tabs, Speaker = Ear {} {
   set_time_limit(300s)
   tab = open_page()
@@ -87,13 +87,15 @@ test "in a narrow window, a win stays in view however often Space is pressed aft
   }
 
   wait_for_end(tab)
+  heard = Speaker.notes.size
   for _ in 0..3 {
     tab.press("space")
-    wait(500ms)
+    wait(1s)
   }
 
   expect tab.is_visible("Bravo!") and tally(tab)[..2] == ["Score 1860", "6 of 6 requests met"]
   expect not has_scrolled(tab) and is_in_view(tab, ".result", 720, 790)
+  expect not Speaker.notes[heard..].any(note => note.voice == :knock)
 }
 
 fn every_set_of_requests() -> List<List<Pattern>> {

@@ -3,14 +3,16 @@ import test_tabs { BrowserTab, css, open_tab, wait }
 import ./speaker { Speaker }
 import ./tune { Note }
 
-// Stands in for the speaker, and remembers the pitch of each chime.
-pub data Ear { is_awake: Bool = false, chimes: List<F64> = [] }
+// Stands in for the speaker, and remembers each note, and the pitch of each chime.
+pub data Ear { is_awake: Bool = false, notes: List<Note> = [], chimes: List<F64> = [] }
 
 pub Ear is Speaker {
   fn wake(edit self) { @is_awake = true }
 
   fn play(edit self, note: Note) {
-    if @is_awake and note.voice == :chime { @chimes.push(note.hertz) }
+    if not @is_awake { return }
+    @notes.push(note)
+    if note.voice == :chime { @chimes.push(note.hertz) }
   }
 }
 
