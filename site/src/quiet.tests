@@ -1,8 +1,11 @@
 // What's heard as a game ends, and afterwards.
-import test_tabs { wait }
-import ./playing { Ear, beats_gone, make_losing_tips, press_at, start_game }
+import test_tabs { BrowserTab, wait }
+import ./layout { exits }
+import ./machine { Exit, Machine, Roller, ticks_per_beat, ticks_per_exit, top_exit }
+import ./playing { Ear, beats_gone, lose_by_hand, make_losing_tips, press_at, start_game }
+import ./session { Event, Session }
 import ./speaker { Speaker }
-import ./tune { Voice }
+import ./tune { Voice, notes_for }
 
 with test_tabs, Speaker = Ear {}
 
@@ -19,4 +22,66 @@ test "a lost game buzzes and then falls quiet, and the next one sounds as usual"
   press_at(tab, "3")
   wait(700ms)
   expect Speaker.notes[heard..].map(note => note.voice) == [:knock, :chime, :knock]
+}
+
+// A loser starts with one exit, and then takes any that's crossed out. A winner lets three marbles
+// spill, the last of which went in on this beat.
+type Player = loser(Exit) | winner(last_spill: Int)
+
+fn Player.wants(self, machine: Machine, aim: Roller) -> Bool {
+  match self {
+    :loser(exit) if aim.entered <= 6 => aim.exit == exit
+    :loser(_) => machine.would_clash(aim.exit) or aim.exit == top_exit
+    :winner(last_spill) => {
+      aim.exit == machine.marble_count() and not [112, 120, last_spill].has(aim.entered)
+    }
+  }
+}
+
+// Plays By hand, both on the page and on a session of its own, and returns that and its events.
+fn play_to_end(tab: BrowserTab, player: Player) -> (Session, List<Event>) {
+  var game = Session.game(), events = List<Event>()
+  while not game.is_over() {
+    tab.press("right")
+    for _ in 0..ticks_per_exit { events.append(game.advance()) }
+    while not game.is_over()
+        and game.machine.aim() is some(aim)
+        and player.wants(game.machine, aim) {
+      tab.press("space")
+      events.append(game.press())
+    }
+  }
+
+  (game, events)
+}
+
+test "however a game ends, all of it is heard, and then only a pattern that's credited late" {
+  set_time_limit(120s)
+  players = exits.map(exit => Player.loser(exit)) + [Player.winner(124), Player.winner(125)]
+  player = players[each(0..players.size)]
+  tab = start_game()
+  tab.click("By hand")
+  (finished, events) = play_to_end(tab, player)
+
+  var game = finished, late = List<Event>()
+  for _ in 0..12 * ticks_per_beat {
+    late.append(game.advance().filter(event => event is :credited(_)))
+  }
+
+  wait(15s)
+  expect late.is_empty() == (player != Player.winner(125))
+  expect Speaker.notes == (events + late).flat_map(event => notes_for(event))
+}
+
+test "a lesson or a demo that follows a finished game is heard" {
+  set_time_limit(120s)
+  tab = start_game()
+  tab.click("By hand")
+  lose_by_hand(tab)
+  tab.click("Steady")
+  tab.click("Pattern book")
+  tab.click(each("Learn The W", "Watch The W"))
+  heard = Speaker.notes.size
+  wait(2s)
+  expect Speaker.notes[heard..].any(note => note.voice == :knock)
 }
