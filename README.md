@@ -52,6 +52,8 @@ These were decided here.
 - An empty beat costs one lamp at any number of marbles, so from five on the top exit can win slowly.
 - A run counts its catches even while a clash is on its way.
 - Once a game is over, its lamps stay as they are: all out if it was lost, and all lit if it was won.
+- The beat that ends a game sounds like any other. After that the marbles and the juggler go on in
+  silence, except for the flourish for a pattern that's credited late. The sound setting isn't changed.
 - A marble that nobody tips spills down ramp 9. It neither lights a lamp nor puts one out, and is
   part of no pattern.
 - A pattern's round is at most nine beats long, and has to use every marble that's in play on its
@@ -255,7 +257,7 @@ diary are checked at run time wherever the compiler couldn't prove them.
   of requests, with each press coming either before or after its marble is level with the exit.
 - That a game can be won, and that every pattern in the book can be played.
 - A lesson's cues, lamps, slips and fresh starts, a demo's presses, and the juggler's throws.
-- Which notes are played. Nobody has listened to them.
+- Which notes are played, and that a finished game falls quiet. Nobody has listened to them.
 
 model.tests also plays generated games on both the real session and a plain model of the rules, and
 compares them after every beat. way.tests compares the way to a request with a slow search, in

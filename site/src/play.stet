@@ -118,10 +118,11 @@ fn finish_hand_turn() {
 
 fn tick() {
   @hand_ticks = max(@hand_ticks - 1, 0)
-  react(@session.advance())
+  was_over = @session.is_over()
+  react(@session.advance(), was_over: was_over)
 }
 
-fn react(events: [Event]) {
+fn react(events: [Event], was_over: Bool = false) {
   // Every pattern that's credited is handed to the book.
   claim every event in events {
     if event is :credited(pattern) { progress.add_pattern(pattern) called }
@@ -133,7 +134,8 @@ fn react(events: [Event]) {
   }
 
   for event in events {
-    if preferences.is_sound_on {
+    // A finished game's marbles go on in silence, unless they earn a pattern.
+    if preferences.is_sound_on and (not was_over or event is :credited(_)) {
       for note in notes_for(event) { Speaker.play(note) }
     }
 

@@ -24,17 +24,16 @@ test "a lost game buzzes and then falls quiet, and the next one sounds as usual"
   expect Speaker.notes[heard..].map(note => note.voice) == [:knock, :chime, :knock]
 }
 
-// A loser starts with one exit, and then takes any that's crossed out. A winner lets three marbles
-// spill, the last of which went in on this beat.
-type Player = loser(Exit) | winner(last_spill: Int)
+// A loser starts with one exit, and then takes any that's crossed out. A careless winner lets three
+// marbles spill, so that Full House is credited only after the win.
+type Player = loser(Exit) | winner | careless_winner
 
 fn Player.wants(self, machine: Machine, aim: Roller) -> Bool {
   match self {
     :loser(exit) if aim.entered <= 6 => aim.exit == exit
     :loser(_) => machine.would_clash(aim.exit) or aim.exit == top_exit
-    :winner(last_spill) => {
-      aim.exit == machine.marble_count() and not [112, 120, last_spill].has(aim.entered)
-    }
+    :careless_winner if aim.entered is 112 | 120 | 125 => false
+    :winner | :careless_winner => aim.exit == machine.marble_count()
   }
 }
 
@@ -57,7 +56,7 @@ fn play_to_end(tab: BrowserTab, player: Player) -> (Session, List<Event>) {
 
 test "however a game ends, all of it is heard, and then only a pattern that's credited late" {
   set_time_limit(120s)
-  players = exits.map(exit => Player.loser(exit)) + [Player.winner(124), Player.winner(125)]
+  players = exits.map(exit => Player.loser(exit)) + [Player.winner, :careless_winner]
   player = players[each(0..players.size)]
   tab = start_game()
   tab.click("By hand")
@@ -69,7 +68,7 @@ test "however a game ends, all of it is heard, and then only a pattern that's cr
   }
 
   wait(15s)
-  expect late.is_empty() == (player != Player.winner(125))
+  expect late.is_empty() == (player != :careless_winner)
   expect Speaker.notes == (events + late).flat_map(event => notes_for(event))
 }
 
