@@ -33,3 +33,48 @@ test "a pace that's chosen in another tab leaves a game alone, and is the one th
   first.reload()
   expect pace_shown(first) == "By hand"
 }
+
+type Tab = Int where 0 <= it < 3
+type Step = choose(Pace) | toggle_sound | play | reload | reopen
+
+test "a tab keeps its pace until one is chosen there or it's loaded, and all share the sound" (
+  steps: [(Tab, Step); 8],
+) {
+  set_time_limit(120s)
+  var tabs = [open_page(), open_page(), open_page()]
+  var paces = [Pace.steady; 3], last_chosen = Pace.steady, is_muted = false
+  for (at, step) in steps {
+    match step {
+      :choose(chosen) => {
+        tabs[at].click(chosen.label)
+        last_chosen = chosen
+      }
+      :toggle_sound => {
+        tabs[at].press("m")
+        is_muted = not is_muted
+      }
+      :play => tabs[at].press("n")
+      :reload => tabs[at].reload()
+      :reopen => {
+        tabs[at].close()
+        tabs[at] = open_page()
+      }
+    }
+
+    if step is :choose(_) | :reload | :reopen { paces[at] = last_chosen }
+    for number, tab in tabs {
+      label = paces[number].label
+      expect pace_shown(tab) == label and tab.is_visible("Unmute") == is_muted
+      if figures(tab).last() is some(best) { expect best == "0 at {label}" }
+    }
+  }
+}
+
+test "muting doesn't undo a pace that another tab has only just saved" {
+  tab = open_page()
+  tab.store(:local, "preferences", `{"pace":"gentle","is_sound_on":true}`, is_heard: false)
+  tab.click("Mute")
+  expect pace_shown(tab) == "Steady"
+  tab.reload()
+  expect pace_shown(tab) == "Gentle" and tab.is_visible("Unmute")
+}
