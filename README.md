@@ -29,6 +29,9 @@ each marble at exit 3, once on every beat.
   from three to eight, and the coach's star shows the way to it.
 - The book, your bests, the requests that come next and your choices are kept in the browser. A game
   isn't, so a reload ends it.
+- Each open tab keeps its pace until you choose another there. A new or reloaded tab starts with the
+  one that you last chose in any tab. The book, the bests, the next requests and the sound setting are
+  shared.
 
 ## The rules
 
@@ -252,6 +255,7 @@ diary are checked at run time wherever the compiler couldn't prove them.
 - The count of clashes, the most marbles kept going, the order of the patterns juggled, and that a
   pattern which goes on is announced only once.
 - Best scores, the pace that a game counts for, and how they and the next requests are saved.
+- That each tab keeps its own pace.
 - That there's a way to every request, which is tried from every position of the marbles.
 - That obeying the star meets all six requests and wins without a clash. It's tried for all 144 sets
   of requests, with each press coming either before or after its marble is level with the exit.

@@ -8,9 +8,13 @@ Preferences is Json
 
 live saved = storage.slot("preferences", Preferences {})
 
-pub live pace = @saved.value.pace
+// The saved pace is only where a tab starts, so that no other tab can change a game in this one.
+pub var pace = @saved.value.pace
 pub live is_sound_on = @saved.value.is_sound_on
 
-pub fn set_pace(chosen: Pace) { @saved.change(it => it.pace = chosen) }
+pub fn set_pace(chosen: Pace) {
+  @pace = chosen
+  @saved.change(it => it.pace = chosen)
+}
 
 pub fn toggle_sound() { @saved.change(it => it.is_sound_on = not it.is_sound_on) }
