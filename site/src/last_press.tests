@@ -57,7 +57,7 @@ table Button | selector: Str {
 }
 
 type Press = plain | shifted | held
-type Move = go_to(Button) | press(Press) | open_book | open_help | leave_tab | wait
+type Move = go_to(Button) | click_away | press(Press) | open_book | open_help | leave_tab | wait
 
 fn press_space(tab: BrowserTab, press: Press) {
   match press {
@@ -93,6 +93,10 @@ test "once a game is over, Space presses a button just if the focus has been mov
           if not tab.is_focused(css(button.selector)) { has_moved = true }
           tab.focus(css(button.selector))
         }
+        :click_away => {
+          tab.click(css("h1"))
+          has_moved = false
+        }
         :press(press) => {
           before = tab.screen()
           is_chosen_pace = tab.count(css("[aria-pressed=true]:focus")) > 0
@@ -115,6 +119,15 @@ test "once a game is over, Space presses a button just if the focus has been mov
 
     tab.press("n")
   }
+}
+
+test "once a game is over, Space presses a button that the focus has left and come back to" {
+  set_time_limit(120s)
+  tab = lose_after_clicking(["Mute"])
+  tab.click(css("h1"))
+  tab.focus("Unmute")
+  tab.press("space")
+  expect tab.is_visible("Mute")
 }
 
 test "once a game is over, Enter still presses the button that was left with the focus" {
