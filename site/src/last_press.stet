@@ -10,11 +10,12 @@ task watch_focus {
   run while play.session.is_over()
 
   @left_with_focus = document.active_element
+  element = @left_with_focus else return
 
-  // A dialog only borrows the focus, and so does another window.
-  document.on_focusin(_ => {
-    focused = document.active_element else return
-    if focused != @left_with_focus and not focused.matches("dialog, dialog *") {
+  // A dialog only borrows the focus. So does another window, which leaves the element active.
+  element.on_focusout(_ => {
+    if document.active_element != @left_with_focus
+        and document.query_selector("dialog[open]") is none {
       @left_with_focus = none
     }
   })
