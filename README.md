@@ -82,6 +82,8 @@ These were decided here.
 - Once a game is over, Space presses a button only if the player has moved the focus to it since, and
   never scrolls the page. That goes for Shift+Space too. It isn't a move when a dialog or another
   window hands the focus back. Enter, the other keys and the dialogs work as they always do.
+- The result card appears 0.8 seconds after the end, so a last tap on the machine misses it. A later
+  tap that lands on "Play again" does press it, since it can't be told from one that's meant to.
 
 ### The score
 
