@@ -1,5 +1,7 @@
 import test_tabs { css, open_blank_tab, wait }
-import ./playing { Ear, advice, figures, most_kept, open_page, start_game, tip_at, wait_for_exit }
+import ./playing {
+  Ear, advice, figures, most_kept, open_page, start_game, tip_by_click, wait_for_exit,
+}
 
 with test_tabs, Speaker = Ear {}
 
@@ -28,13 +30,13 @@ test "the ramps have a stud for each of their beats" {
 test "the coach's star moves up from an exit that would clash" {
   tab = start_game()
   expect tab.attribute(css(".cue"), "data-exit") == "3"
-  tip_at(tab, "4")
+  tip_by_click(tab, "4")
   expect tab.attribute(css(".cue"), "data-exit") == "4"
 }
 
 test "the timeline shows each trip's number, the beats that are taken, and where a press would go" {
   tab = start_game()
-  tip_at(tab, "55")
+  tip_by_click(tab, "55")
   wait_for_exit(tab, "5")
 
   // It's nearly beat 5. Beats 6 and 7 are taken, and the marble from beat 3 is aimed at beat 8.
@@ -48,7 +50,7 @@ test "the timeline shows each trip's number, the beats that are taken, and where
 
 test "a clash is seen coming, and then one marble bounces out" {
   tab = start_game()
-  tip_at(tab, "43")
+  tip_by_click(tab, "43")
   expect tab.count(css(".coming.clash .marble")) == 2 and tab.count(css(".sparks")) == 0
   wait(3500ms)
   expect tab.count(css(".sparks")) > 0 and tab.count(css(".machine > .marble.color-1")) == 1
@@ -59,10 +61,10 @@ test "a clash is seen coming, and then one marble bounces out" {
 
 test "the juggler waits for two whole rounds, and then performs the pattern under its name" {
   tab = start_game()
-  tip_at(tab, "423423")
+  tip_by_click(tab, "423423")
   expect tab.is_visible("Repeat a pattern, and I'll juggle it.")
   expect tab.count(css(".stage .marble")) == 0
-  tip_at(tab, "423")
+  tip_by_click(tab, "423")
   expect tab.texts(css(".placard")) == ["The W 423"]
   expect tab.count(css(".stage .marble")) == 3
 
@@ -93,17 +95,17 @@ test "following the coach lights the lamps, and brings in a fourth marble" {
   expect figures(tab) == ["0 of 9", "0 of 10", "0 at Steady"] and advice(tab).contains("exit 3")
 
   // The seventh marble is tipped just before beat 8, by when four have been caught.
-  tip_at(tab, "3333333")
+  tip_by_click(tab, "3333333")
   expect figures(tab) == ["3 of 9", "4 of 10", "30 at Steady"]
   expect tab.count(css(".lamp.lit")) == 4 and tab.count(css(".lamp")) == 10
 
-  tip_at(tab, "333333")
+  tip_by_click(tab, "333333")
   expect advice(tab) == "A new marble is waiting for an empty beat. Move up to exit 4 to make one."
   expect tab.count(css(".hopper .marble")) == 1
     and figures(tab) == ["3 of 9", "0 of 12", "30 at Steady"]
   expect tab.attribute(css(".cue"), "data-exit") == "4"
 
-  tip_at(tab, "44444444")
+  tip_by_click(tab, "44444444")
   expect figures(tab) == ["4 of 9", "5 of 12", "70 at Steady"]
     and tab.texts(css(".placard")) == ["The Fountain 4"]
   expect most_kept(tab) == "You've kept 4 marbles going."
@@ -111,11 +113,11 @@ test "following the coach lights the lamps, and brings in a fourth marble" {
 
 test "two clashes end the game, and it can be played again" {
   tab = start_game()
-  tip_at(tab, "433")
+  tip_by_click(tab, "433")
   expect advice(tab) == "Two marbles are heading for the same beat!"
-  tip_at(tab, "4")
+  tip_by_click(tab, "4")
   expect advice(tab).starts_with("Clash!") and not tab.is_visible("Play again")
-  tip_at(tab, "3")
+  tip_by_click(tab, "3")
   wait(5s)
   expect tab.is_visible("You kept 3 marbles going, with 2 clashes.") and tab.is_disabled("Tip")
 

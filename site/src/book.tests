@@ -1,6 +1,7 @@
 import test_tabs { BrowserTab, css, wait }
 import ./playing {
-  Ear, advice, figures, most_kept, open_page, press_at, start_game, tip_at, wait_for_exit,
+  Ear, advice, figures, lose, most_kept, open_page, start_game, tip_by_click, tip_by_space,
+  wait_for_exit,
 }
 import ./speaker { Speaker }
 
@@ -47,7 +48,7 @@ test "a lesson stars each exit in turn, and its pattern is still in the book aft
 test "a slip is explained, and the lesson starts again" {
   tab = open_page()
   learn(tab, "The Fountain")
-  tip_at(tab, "43")
+  tip_by_click(tab, "43")
   expect advice(tab) == "Too early. That marble wanted exit 4. Here it comes again."
   wait(3s)
   expect tab.count(css(".hopper .marble")) == 4
@@ -58,13 +59,13 @@ test "a slip is explained, and the lesson starts again" {
 test "a pattern that is juggled again from another start isn't a new find" {
   set_time_limit(120s)
   tab = start_game()
-  tip_at(tab, "423342334233")
+  tip_by_click(tab, "423342334233")
   expect tab.texts(css(".placard")) == ["The Wayward Otter 4233"]
   expect tab.is_visible("New in your book!")
 
   tab.reload()
   tab.click("Play")
-  tip_at(tab, "3423342334233")
+  tip_by_click(tab, "3423342334233")
   expect tab.texts(css(".placard")) == ["The Wayward Otter 4233"]
   expect not tab.is_visible("New in your book!")
   tab.click("Pattern book")
@@ -74,9 +75,9 @@ test "a pattern that is juggled again from another start isn't a new find" {
 
 test "a game waits while the player reads the book and takes lessons" {
   tab = start_game()
-  tip_at(tab, "3333333")
+  tip_by_click(tab, "3333333")
   learn(tab, "Five Cascade")
-  tip_at(tab, "55555")
+  tip_by_click(tab, "55555")
   learn(tab, "The Hold")
   tab.click("Back to game")
   expect tab.is_visible("Paused") and figures(tab) == ["3 of 9", "4 of 10", "30 at Steady"]
@@ -108,15 +109,14 @@ test "a game that was set aside isn't offered again once a later one has ended" 
   learn(tab, "The Hold")
   tab.click("New game")
   tab.click("Brisk")
-  tip_at(tab, "43343")
-  wait(4s)
+  lose(tab)
   learn(tab, "The Hold")
   expect tab.is_visible("Play a game") and not tab.is_visible("Back to game")
 }
 
 test "the rosette for a new pattern doesn't outlast its game" {
   tab = start_game()
-  tip_at(tab, "333333")
+  tip_by_click(tab, "333333")
   expect tab.is_visible("New in your book!")
   tab.click("New game")
   tab.click("Start again")
@@ -128,17 +128,17 @@ test "the rosette isn't passed on to a pattern that was already in the book" {
   tab = open_page()
   tab.store(:local, "progress", `{"found": ["423"], "most_marbles": 3}`)
   tab.click("Play")
-  press_at(tab, "333333")
+  tip_by_space(tab, "333333")
   expect tab.is_visible("New in your book!")
-  press_at(tab, "423423423")
+  tip_by_space(tab, "423423423")
   expect tab.texts(css(".placard")) == ["The W 423"] and not tab.is_visible("New in your book!")
 }
 
 test "a find doesn't erase what another tab has just saved" {
   tab = start_game()
-  tip_at(tab, "333")
+  tip_by_click(tab, "333")
   tab.store(:local, "progress", `{"found": ["53"], "most_marbles": 6}`, is_heard: false)
-  tip_at(tab, "3333")
+  tip_by_click(tab, "3333")
   tab.reload()
   tab.click("Play")
   expect juggled(tab) == ["The Cascade", "The Half Shower"]
@@ -149,11 +149,11 @@ test "a find that can't be saved is reported, and is saved along with the next o
   set_time_limit(120s)
   tab = start_game()
   tab.set_storage_full(true)
-  press_at(tab, "3333333")
+  tip_by_space(tab, "3333333")
   expect tab.is_visible("Your changes couldn't be saved on this device.")
 
   tab.set_storage_full(false)
-  press_at(tab, "423423423")
+  tip_by_space(tab, "423423423")
   tab.reload()
   expect juggled(tab) == ["The Cascade", "The W"]
 }

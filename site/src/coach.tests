@@ -1,7 +1,8 @@
 import test_tabs { BrowserTab, css, wait }
 import ./machine { ticks_per_beat, ticks_per_exit }
 import ./playing {
-  Ear, advice, figures, press_at, request, score, start_game, tip_at, wait_for_beat, wait_for_exit,
+  Ear, advice, figures, request, score, start_game, tip_by_click, tip_by_space, wait_for_beat,
+  wait_for_exit,
 }
 import ./speaker { Speaker }
 
@@ -120,13 +121,13 @@ test "the coach follows a marble that has gone past exit 3" with test_tabs, Spea
 
 test "the coach steers round exit 3 while it's crossed out" with test_tabs, Speaker = Ear {} {
   tab = start_game()
-  tip_at(tab, "4")
+  tip_by_click(tab, "4")
   expect tab.texts(css(".exit.booked text")) == ["3"]
   expect advice(tab) == "Tip this marble at exit 4." and star(tab) == "4"
 
   for exit in "44333".chars {
     expect star(tab) == "{exit}"
-    tip_at(tab, star(tab))
+    tip_by_click(tab, star(tab))
   }
 
   // The timeline has a digit for each beat so far.
@@ -142,16 +143,16 @@ test "the coach steers round exit 3 while it's crossed out" with test_tabs, Spea
 test "the coach makes room for a new marble without a clash" with test_tabs, Speaker = Ear {} {
   set_time_limit(120s)
   tab = start_game()
-  tip_at(tab, "333333333333")
+  tip_by_click(tab, "333333333333")
   wait(500ms)
   expect tab.count(css(".timeline .digit")) == 13
   expect advice(tab) == "A new marble is waiting for an empty beat. Move up to exit 4 to make one."
 
-  tip_at(tab, "5")
+  tip_by_click(tab, "5")
   expect tab.texts(css(".exit.booked text")).has("4")
   expect advice(tab) == "Tip this marble at exit 5." and star(tab) == "5"
 
-  tip_at(tab, "55")
+  tip_by_click(tab, "55")
   expect figures(tab).first() == "4 of 9" and tab.count(css(".coming.clash")) == 0
 }
 
@@ -161,7 +162,7 @@ const follow_the_w = "Follow the star for The W, 423."
 fn obey(tab: BrowserTab, stars: Str) {
   for expected in stars.words() {
     expect star(tab) + tab.texts(css(".cue text")).join("") == expected
-    press_at(tab, star(tab))
+    tip_by_space(tab, star(tab))
   }
 }
 
@@ -169,7 +170,7 @@ test "the star leads to the request, and counts presses that come together"
     with test_tabs, Speaker = Ear {} {
   set_time_limit(120s)
   tab = start_game()
-  press_at(tab, "33333")
+  tip_by_space(tab, "33333")
   wait_for_beat(tab, 6)
   expect score(tab) == "30" and request(tab) == "The W 423" and advice(tab) == follow_the_w
 
@@ -182,7 +183,7 @@ test "the star leads to the request, and counts presses that come together"
 test "a waiting marble is put off while the request is under way" with test_tabs, Speaker = Ear {} {
   set_time_limit(120s)
   tab = start_game()
-  press_at(tab, "3333333333" + "42")
+  tip_by_space(tab, "3333333333" + "42")
   wait_for_beat(tab, 13)
   expect tab.count(css(".hopper .marble")) == 1 and advice(tab) == follow_the_w
 

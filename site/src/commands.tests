@@ -1,16 +1,13 @@
 import test_tabs { BrowserTab, css, wait }
 import ./playing {
-  Ear, advice, figures, most_kept, open_page, start_game, tally, tip_at, wait_for_exit,
+  Ear, advice, figures, most_kept, open_page, press_all, start_game, tally, tip_by_click,
+  wait_for_exit,
 }
 import ./speaker { Speaker }
 
 with test_tabs, Speaker = Ear {}
 
 fn rolling(tab: BrowserTab) -> Int { tab.count(css(".rollers .marble")) }
-
-fn press_all(tab: BrowserTab, keys: Str) {
-  for key in keys.words() { tab.press(key) }
-}
 
 test "Space starts the game, and then tips one marble however long it's held" {
   tab = open_page()
@@ -114,15 +111,15 @@ test "each exit chimes its own note, until the page is muted" {
   tab = open_page()
   wait(5s)
   tab.click("Play")
-  tip_at(tab, "423")
+  tip_by_click(tab, "423")
   expect Speaker.chimes == [329.6, 261.6, 293.7]
 
   tab.press("m")
   tab.reload()
   tab.click("Play")
-  tip_at(tab, "3")
+  tip_by_click(tab, "3")
   tab.click("Unmute")
-  tip_at(tab, "4")
+  tip_by_click(tab, "4")
   expect Speaker.chimes[3..] == [329.6]
 }
 

@@ -1,7 +1,7 @@
 // What Space does once a game is over, when the player may still be keeping the beat.
 import test_tabs { BrowserTab, css, wait }
 import ./playing {
-  Ear, has_scrolled, is_in_view, lose_by_hand, make_losing_tips, press_at, score, start_game, tally,
+  Ear, has_scrolled, is_in_view, lose, lose_by_hand, score, start_game, tally, tip_by_space,
 }
 import ./speaker { Speaker }
 
@@ -9,13 +9,14 @@ with test_tabs, Speaker = Ear {}
 
 const first_loss: List<Text> = ["Score 30", "0 of 6 requests met", "New best at Steady!"]
 
-// Loses a game in which these buttons were clicked after the first tip.
+// Scores 30 and loses, in a game in which these buttons were clicked after the first tip.
 fn lose_after_clicking(buttons: [Str]) -> BrowserTab {
   tab = start_game()
-  press_at(tab, "3")
+  tip_by_space(tab, "3")
   for button in buttons { tab.click(button) }
   if tab.is_visible("Paused") { tab.press("space") }
-  make_losing_tips(tab)
+  tip_by_space(tab, "333")
+  lose(tab)
   tab
 }
 
@@ -150,7 +151,8 @@ test "in a narrow window, one more Space leaves the result in view, and then the
   set_time_limit(120s)
   tab = start_game()
   tab.resize(683, 650)
-  make_losing_tips(tab)
+  tip_by_space(tab, "333")
+  lose(tab)
   tab.press("space")
   wait(1s)
   expect not has_scrolled(tab) and is_in_view(tab, ".result", 683, 650)

@@ -1,6 +1,8 @@
 // What New game does to a game that is under way.
 import test_tabs { BrowserTab, css, role, wait }
-import ./playing { Ear, figures, open_page, start_game, tip_at, wait_for_exit }
+import ./playing {
+  Ear, figures, lose, open_page, press_all, start_game, tip_by_click, wait_for_exit,
+}
 import ./speaker { Speaker }
 
 with test_tabs, Speaker = Ear {}
@@ -23,7 +25,7 @@ fn expect_new_game(tab: BrowserTab) {
 
 test "New game asks first, and neither N nor Space starts again" {
   tab = start_game()
-  tip_at(tab, "333333")
+  tip_by_click(tab, "333333")
   before = snapshot(tab)
   tab.press("n")
   expect is_asking(tab) and tab.is_focused("Keep my game")
@@ -44,7 +46,7 @@ test "New game asks first, and neither N nor Space starts again" {
 test "New game asks about a game that's waiting behind a lesson or a demo" {
   for choice in ["Learn The W", "Watch The W"] {
     tab = start_game()
-    tip_at(tab, "333333")
+    tip_by_click(tab, "333333")
     before = snapshot(tab)
     tab.click("Pattern book")
     tab.click(choice)
@@ -65,8 +67,8 @@ test "New game starts at once in a demo, before any marble is tipped, and once a
   tab.press("n")
   expect_new_game(tab)
 
-  tip_at(tab, "43343")
-  wait(5s)
+  lose(tab)
+  wait(1s)
   expect tab.is_visible("Down to one marble")
   tab.press("n")
   expect_new_game(tab)
@@ -79,7 +81,7 @@ test "a press that tips nothing, a spill and a lesson's tips leave nothing to as
   expect tab.count(css(".rollers .marble")) == 1
   tab.click("Pattern book")
   tab.click("Learn The W")
-  tip_at(tab, "4")
+  tip_by_click(tab, "4")
   tab.press("n")
   expect_new_game(tab)
 }
@@ -87,13 +89,13 @@ test "a press that tips nothing, a spill and a lesson's tips leave nothing to as
 test "keys don't reach the machine behind the question, even after a click that misses it" {
   set_time_limit(120s)
   tab = start_game()
-  tip_at(tab, "3")
+  tip_by_click(tab, "3")
   before = snapshot(tab)
   tab.click("New game")
   tab.point_at(css("dialog"), -20.0, -20.0)
   tab.pointer_down()
   tab.pointer_up()
-  for key in ["p", "n", "b", "right", "space"] { tab.press(key) }
+  press_all(tab, "p n b right space")
   wait(1s)
   expect tab.is_visible("Paused") and snapshot(tab) == before
 }
@@ -124,8 +126,7 @@ test "no mix of keys and clicks loses a game, short of choosing to start again" 
   set_time_limit(120s)
   tab = start_game()
   tab.click("By hand")
-  for _ in 0..10 { tab.press("right") }
-  tab.press("space")
+  press_all(tab, "right ".repeat(10) + "space")
   if place != :machine {
     tab.press("b")
     tab.click(if place == :behind_lesson { "Learn The W" } else { "Watch The W" })

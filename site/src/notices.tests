@@ -24,8 +24,9 @@ fn juggle(tab: BrowserTab, exits: Str) {
   }
 }
 
-// Takes every crossed-out exit until the game is lost, and returns what the result card lists.
-fn lose(tab: BrowserTab) -> List<Text> {
+// What the result card lists. However many marbles there are, taking every crossed-out exit ends
+// the game.
+fn listed_at_end(tab: BrowserTab) -> List<Text> {
   while tab.is_enabled("Tip") {
     if tab.is_visible(css(".exit.current.booked")) or is_lit(tab, "9") {
       tab.press("space")
@@ -41,7 +42,7 @@ fn lose(tab: BrowserTab) -> List<Text> {
 test "the result card gives a pattern's digits after its name" {
   tab = start_by_hand()
   juggle(tab, "423423423")
-  expect lose(tab) == ["The W 423"]
+  expect listed_at_end(tab) == ["The W 423"]
 }
 
 test "the result card tells apart two patterns that share a name" {
@@ -49,7 +50,7 @@ test "the result card tells apart two patterns that share a name" {
   tab = start_by_hand()
   juggle(tab, "44" + "636363" + "4333333" + "4".repeat(15) + "5".repeat(18) + "66666777")
   juggle(tab, "978978978")
-  crickets = lose(tab).filter(entry => entry.contains("Cricket"))
+  crickets = listed_at_end(tab).filter(entry => entry.contains("Cricket"))
   expect crickets == ["The Plucky Cricket 603", "The Plucky Cricket 9780"]
 }
 
@@ -65,7 +66,7 @@ test "the result card lists each pattern once, just as the placard showed it" {
     placards.append(tab.texts(css(".placard")))
   }
 
-  listed = lose(tab)
+  listed = listed_at_end(tab)
   expect placards.size == 2 and placards.all(placard => listed.has(placard))
   expect Set.of(listed).size == listed.size
 }

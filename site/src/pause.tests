@@ -1,6 +1,6 @@
 // Where "Paused" is, for a player who has to see the screw before carrying on.
 import test_tabs { BoundingBox, BrowserTab, css, open_blank_tab, wait }
-import ./playing { Ear, beats_gone, is_in_view, start_game, wait_for_exit }
+import ./playing { Ear, beats_gone, is_in_view, press_all, start_game, wait_for_exit }
 import ./speaker { Speaker }
 
 with test_tabs, Speaker = Ear {}
@@ -45,7 +45,7 @@ test "in a window of any shape, Paused is in view, moves nothing, and is clear o
   tab.visit("/")
   tab.click("By hand")
   tab.click("Play")
-  for _ in 0..8 { tab.press("right") }
+  press_all(tab, "right ".repeat(8))
 
   // The layout changes at widths of 560 and 760, and at a height of 600.
   var misfits = List<(Int, Int)>()

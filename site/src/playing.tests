@@ -58,6 +58,10 @@ pub fn beats_gone(tab: BrowserTab) -> F64 {
   -x / 28.0
 }
 
+pub fn press_all(tab: BrowserTab, keys: Str) {
+  for key in keys.words() { tab.press(key) }
+}
+
 pub fn wait_for_beat(tab: BrowserTab, beat: Int) {
   while beats_gone(tab) <= F64(beat) { wait(100ms) }
   expect beats_gone(tab) < F64(beat + 1)
@@ -74,25 +78,29 @@ pub fn wait_for_exit(tab: BrowserTab, exit: Str) {
 }
 
 // Tips one marble after another, at the exits with these numbers.
-pub fn tip_at(tab: BrowserTab, exits: Str) {
+fn tip_each(tab: BrowserTab, exits: Str, press: fn()) {
   for exit in exits.chars {
     wait_for_exit(tab, "{exit}")
-    tab.click("Tip")
+    press()
   }
 }
 
-// The same with Space, which is quicker, since a click on Tip can move a test to Chromium.
-pub fn press_at(tab: BrowserTab, exits: Str) {
-  for exit in exits.chars {
-    wait_for_exit(tab, "{exit}")
-    tab.press("space")
-  }
-}
+pub fn tip_by_click(tab: BrowserTab, exits: Str) { tip_each(tab, exits, () => tab.click("Tip")) }
 
-// Scores 30 and then loses, with Space alone. It returns just after the clash.
-pub fn make_losing_tips(tab: BrowserTab) {
-  press_at(tab, "333543")
+// This is the quicker way, since a click on Tip can move a test to Chromium.
+pub fn tip_by_space(tab: BrowserTab, exits: Str) { tip_each(tab, exits, () => tab.press("space")) }
+
+// Loses a game of three marbles. Tipped at 5, 4 and 3, they all come back on the same beat. This
+// returns just after that clash.
+pub fn lose(tab: BrowserTab) {
+  tip_by_space(tab, "543")
   wait_for_end(tab)
+}
+
+// Makes the same tips By hand, in a new game. That takes no frames, so it's quick in Chromium.
+pub fn lose_by_hand(tab: BrowserTab) {
+  press_all(tab, "right ".repeat(6) + "space right space right space" + " right".repeat(5))
+  expect tab.is_disabled("Tip")
 }
 
 pub fn wait_for_end(tab: BrowserTab) {
@@ -104,11 +112,11 @@ pub fn wait_for_end(tab: BrowserTab) {
   panic("the game didn't end")
 }
 
-// Loses a new game By hand, with a clash of three. It takes no frames, so it's quick in Chromium.
-pub fn lose_by_hand(tab: BrowserTab) {
-  keys = "right ".repeat(6) + "space right space right space" + " right".repeat(5)
-  for key in keys.words() { tab.press(key) }
-  expect tab.is_disabled("Tip")
+// Waits for the result card of a game that's over, and returns its score, requests and any best.
+pub fn wait_for_card(tab: BrowserTab) -> List<Text> {
+  wait(1s)
+  expect tab.is_visible("Play again")
+  tally(tab)
 }
 
 pub fn has_scrolled(tab: BrowserTab) -> Bool { tab.bounding_box(css(".page")).y < 0.0 }

@@ -1,6 +1,6 @@
 // Which choices each tab keeps, and which it shares.
 import test_tabs { BrowserTab, css }
-import ./playing { Ear, figures, open_page, press_at, score }
+import ./playing { Ear, figures, open_page, score, tip_by_space }
 import ./speaker { Speaker }
 
 with test_tabs, Speaker = Ear {}
@@ -12,7 +12,7 @@ test "a pace that's chosen in another tab leaves a game alone, and is the one th
   first = open_page()
   first.click("Brisk")
   first.click("Play")
-  press_at(first, "333")
+  tip_by_space(first, "333")
   first.click("Pause")
 
   second = open_page()
@@ -21,7 +21,7 @@ test "a pace that's chosen in another tab leaves a game alone, and is the one th
   expect pace_shown(first) == "Brisk" and first.is_visible("Unmute")
 
   first.click("Carry on")
-  press_at(first, "333")
+  tip_by_space(first, "333")
   expect score(first) == "30" and figures(first).last() == "30 at Brisk"
   second.click("Pattern book")
   expect second.texts(css(".book .found h4")) == ["The Cascade"]

@@ -1,7 +1,8 @@
 // The best score at each pace.
-import test_tabs { BrowserTab, css, wait }
+import test_tabs { BrowserTab }
 import ./playing {
-  Ear, figures, most_kept, open_page, press_at, request, score, start_game, tally, wait_for_beat,
+  Ear, figures, lose, most_kept, open_page, request, score, start_game, tip_by_space, wait_for_beat,
+  wait_for_card,
 }
 import ./speaker { Speaker }
 
@@ -16,24 +17,17 @@ fn start_with_best(pace: Str, score: Int) -> BrowserTab {
   tab
 }
 
-// Loses the game with one clash of three, and returns what the result card says about a best.
-fn lose(tab: BrowserTab) -> List<Text> {
-  press_at(tab, "543")
-  while not tab.is_visible("Play again") { wait(500ms) }
-  tally(tab)[2..]
-}
-
 test "a game counts for the easiest pace at which a marble has been tipped" {
   set_time_limit(120s)
   tab = start_game()
   tab.click("Brisk")
-  press_at(tab, "333333")
+  tip_by_space(tab, "333333")
   tab.click("Gentle")
   expect best(tab) == "30 at Brisk"
-  press_at(tab, "3")
+  tip_by_space(tab, "3")
   expect best(tab) == "30 at Gentle"
   tab.click("Brisk")
-  press_at(tab, "4234233")
+  tip_by_space(tab, "4234233")
   wait_for_beat(tab, 15)
   expect score(tab) == "220" and best(tab) == "220 at Gentle"
 
@@ -52,11 +46,11 @@ test "a lesson's tips and a press that tips nothing don't change the pace that a
   tab.click("Gentle")
   tab.press("space")
   tab.click("Brisk")
-  press_at(tab, "333333")
+  tip_by_space(tab, "333333")
   tab.click("Pattern book")
   tab.click("Learn The W")
   tab.click("Gentle")
-  press_at(tab, "4")
+  tip_by_space(tab, "4")
   tab.click("Back to game")
   expect best(tab) == "30 at Brisk"
 
@@ -70,26 +64,29 @@ test "the result card calls a score a new best only if it's above the earlier on
   (earlier, is_new, kept) = each((20, true, 30), (30, false, 30), (40, false, 40))
   tab = start_with_best("brisk", earlier)
   tab.click("Brisk")
-  press_at(tab, "3333")
-  expect lose(tab).has("New best at Brisk!") == is_new and best(tab) == "{kept} at Brisk"
+  tip_by_space(tab, "3333")
+  lose(tab)
+  expect wait_for_card(tab).has("New best at Brisk!") == is_new and best(tab) == "{kept} at Brisk"
 }
 
 test "a best that was beaten at one pace isn't claimed once the game counts for an easier one" {
   set_time_limit(120s)
   tab = start_with_best("steady", 500)
   tab.click("Brisk")
-  press_at(tab, "333333")
+  tip_by_space(tab, "333333")
   expect best(tab) == "30 at Brisk"
   tab.click("Steady")
-  expect lose(tab) == [] and best(tab) == "500 at Steady"
+  lose(tab)
+  expect wait_for_card(tab)[2..] == [] and best(tab) == "500 at Steady"
 }
 
 test "a score doesn't replace a better one that another tab has just saved" {
   set_time_limit(120s)
   tab = start_game()
-  press_at(tab, "333")
+  tip_by_space(tab, "333")
   tab.store(:local, "scores", `{"bests": [["steady", 90], ["brisk", 70]]}`, is_heard: false)
-  expect lose(tab) == [] and score(tab) == "30"
+  lose(tab)
+  expect wait_for_card(tab)[2..] == [] and score(tab) == "30"
   tab.reload()
   tab.click("Play")
   expect best(tab) == "90 at Steady"
@@ -107,7 +104,7 @@ test "what was saved before there were scores is kept, and isn't taken for a sco
   tab.click("Play")
   expect best(tab) == "0 at Brisk" and request(tab) == "The W 423" and tab.is_visible("Unmute")
 
-  press_at(tab, "423423423")
+  tip_by_space(tab, "423423423")
   expect best(tab) == "190 at Brisk" and most_kept(tab) == "You've kept 9 marbles going."
   expect tab.stored(:local, "progress") == progress
 }

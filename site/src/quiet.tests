@@ -2,7 +2,7 @@
 import test_tabs { BrowserTab, wait }
 import ./layout { exits }
 import ./machine { Exit, Machine, Roller, ticks_per_beat, ticks_per_exit, top_exit }
-import ./playing { Ear, beats_gone, lose_by_hand, make_losing_tips, press_at, start_game }
+import ./playing { Ear, beats_gone, lose, lose_by_hand, start_game, tip_by_space }
 import ./session { Event, Session }
 import ./speaker { Speaker }
 import ./tune { Voice, notes_for }
@@ -12,14 +12,15 @@ with test_tabs, Speaker = Ear {}
 test "a lost game buzzes and then falls quiet, and the next one sounds as usual" {
   set_time_limit(120s)
   tab = start_game()
-  make_losing_tips(tab)
+  tip_by_space(tab, "333")
+  lose(tab)
   (heard, beats) = (Speaker.notes.size, beats_gone(tab))
   expect Speaker.notes.last()?.voice == Voice.buzz
   wait(1m)
   expect Speaker.notes.size == heard and tab.is_visible("Mute") and beats_gone(tab) > beats + 40.0
 
   tab.click("Play again")
-  press_at(tab, "3")
+  tip_by_space(tab, "3")
   wait(700ms)
   expect Speaker.notes[heard..].map(note => note.voice) == [:knock, :chime, :knock]
 }

@@ -1,27 +1,23 @@
-import test_tabs { BrowserTab, css, wait }
-import ./playing { Ear, open_page, press_at, request, score, start_game, tally, wait_for_beat }
+import test_tabs { css }
+import ./playing {
+  Ear, lose, open_page, request, score, start_game, tip_by_space, wait_for_beat, wait_for_card,
+}
 import ./speaker { Speaker }
 
 with test_tabs, Speaker = Ear {}
-
-fn lose(tab: BrowserTab) -> List<Text> {
-  press_at(tab, "43343")
-  wait(5s)
-  tally(tab)
-}
 
 test "a pattern scores from the beat when it's credited, and its request is ticked" {
   set_time_limit(120s)
   tab = start_game()
   expect score(tab) == "0" and request(tab) == "The W 423"
-  press_at(tab, "333" + "4242" + "3")
+  tip_by_space(tab, "333" + "4242" + "3")
   wait_for_beat(tab, 9)
   expect score(tab) == "30"
   for (exits, beat, points, shown) in [
     ("", 10, "90", "The W 423"), ("4233", 13, "90", "The W 423"), ("", 14, "280", "The W 423 ✓"),
     ("4233", 17, "280", "The W 423 ✓"), ("", 18, "340", "The W 423 ✓"),
   ] {
-    press_at(tab, exits)
+    tip_by_space(tab, exits)
     wait_for_beat(tab, beat)
     expect score(tab) == points and request(tab) == shown
   }
@@ -30,21 +26,23 @@ test "a pattern scores from the beat when it's credited, and its request is tick
 test "once a request is met, the next game asks for another" {
   set_time_limit(120s)
   tab = start_game()
-  press_at(tab, "423423423")
-  expect lose(tab) == ["Score 190", "1 of 6 requests met", "New best at Steady!"]
+  tip_by_space(tab, "423423423")
+  lose(tab)
+  expect wait_for_card(tab) == ["Score 190", "1 of 6 requests met", "New best at Steady!"]
   expect request(tab) == ""
 
   tab.click("Play again")
   expect score(tab) == "0" and request(tab) == "The Passenger 42"
-  press_at(tab, "423423423")
-  expect lose(tab) == ["Score 90", "0 of 6 requests met"]
+  tip_by_space(tab, "423423423")
+  lose(tab)
+  expect wait_for_card(tab) == ["Score 90", "0 of 6 requests met"]
 }
 
 test "a request moves on as soon as it's met, and wraps round, even after a reload" {
   set_time_limit(120s)
   tab = start_game()
   for (exits, next) in [("423423423", "The Passenger 42"), ("42424242", "The W 423")] {
-    press_at(tab, exits)
+    tip_by_space(tab, exits)
     tab.reload()
     tab.click("Play")
     expect request(tab) == next
@@ -54,17 +52,17 @@ test "a request moves on as soon as it's met, and wraps round, even after a relo
 test "a lesson neither scores nor meets a request, and its pattern still can in the game" {
   set_time_limit(120s)
   tab = start_game()
-  press_at(tab, "333333")
+  tip_by_space(tab, "333333")
   tab.click("Pattern book")
   tab.click("Learn The W")
-  press_at(tab, "423423423")
+  tip_by_space(tab, "423423423")
   expect tab.is_visible("New in your book!") and score(tab) == "" and request(tab) == ""
   expect tab.stored(:local, "scores") == `{"bests":[["steady",30]],"last_met":[]}`
 
   tab.click("Back to game")
   expect score(tab) == "30" and request(tab) == "The W 423"
   tab.click("Carry on")
-  press_at(tab, "423423" + "3")
+  tip_by_space(tab, "423423" + "3")
   wait_for_beat(tab, 14)
   expect score(tab) == "220" and request(tab) == "The W 423 ✓"
 }
@@ -77,7 +75,7 @@ test "two tabs that meet the same request move it on once, and each game keeps i
     expect request(tab) == "The W 423"
     if tab.is_visible("Paused") { tab.click("Carry on") }
     tab.click("Steady")
-    press_at(tab, "423423423")
+    tip_by_space(tab, "423423423")
     expect request(tab) == "The W 423 ✓"
     tab.click("By hand")
   }

@@ -1,6 +1,6 @@
 // What a finger does on a small phone, where the page is taller than the window.
 import test_tabs { BrowserTab, css, open_blank_tab, wait }
-import ./playing { Ear, has_scrolled, tip_at, wait_for_exit }
+import ./playing { Ear, has_scrolled, lose, wait_for_exit }
 import ./speaker { Speaker }
 
 with test_tabs, Speaker = Ear {}
@@ -47,8 +47,8 @@ test "wherever a finger slides, it either counts as a press or scrolls the page,
   }
 
   if state == :lost_game {
-    tip_at(tab, "432")
-    wait(5s)
+    lose(tab)
+    wait(1s)
     expect tab.is_visible("Play again")
   }
 

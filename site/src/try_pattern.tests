@@ -1,7 +1,8 @@
 // The box at the top of the pattern book.
 import test_tabs { BrowserTab, css, wait }
 import ./playing {
-  Ear, advice, beats_gone, figures, open_page, press_at, score, start_game, wait_for_exit,
+  Ear, advice, beats_gone, figures, open_page, press_all, score, start_game, tip_by_space,
+  wait_for_exit,
 }
 import ./speaker { Speaker }
 
@@ -124,7 +125,7 @@ test "the box doesn't take the focus, and Escape closes the book and empties it"
 
 test "keys typed in the box aren't shortcuts, and the game waits while a pattern is watched" {
   tab = start_game()
-  press_at(tab, "333333")
+  tip_by_space(tab, "333333")
   tab.click("Pattern book")
   expect answer(tab, "n p m") == "Use the digits 0 to 9." and tab.value(box) == "n p m"
   expect not tab.is_visible("Start a new game?")
@@ -146,7 +147,7 @@ test "no key in the box changes a game that's waiting, on the machine or behind 
   is_set_aside = each(false, true)
   tab = start_game()
   tab.click("By hand")
-  for key in "right right right right space right right".words() { tab.press(key) }
+  press_all(tab, "right right right right space right right")
   wait(300ms)
   before = snapshot(tab)
   tab.press("b")
