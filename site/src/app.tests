@@ -1,6 +1,6 @@
 import test_tabs { css, open_blank_tab, wait }
-import ./playing {
-  Ear, advice, figures, most_kept, open_page, start_game, tip_by_click, wait_for_exit,
+import ./page_helpers {
+  Ear, advice, figures, most_kept, open_page, open_phone, start_game, tip_by_click, wait_for_exit,
 }
 
 with test_tabs, Speaker = Ear {}
@@ -202,10 +202,7 @@ test "random use never breaks the page" {
 
 test "one tap of a finger tips one marble" {
   set_time_limit(120s)
-  tab = open_blank_tab()
-  tab.add_touch_screen()
-  tab.visit("/")
-  tab.set_frame_rate(10)
+  tab = open_phone()
   tab.tap("Play")
   wait(5s)  // The marbles are at exits 6, 4 and 2.
   tab.tap("Tip")

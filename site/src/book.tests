@@ -1,5 +1,5 @@
 import test_tabs { BrowserTab, css, wait }
-import ./playing {
+import ./page_helpers {
   Ear, advice, figures, lose, most_kept, open_page, start_game, tip_by_click, tip_by_space,
   wait_for_exit,
 }

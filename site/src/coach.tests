@@ -1,9 +1,10 @@
 import test_tabs { BrowserTab, css, wait }
-import ./machine { ticks_per_beat, ticks_per_exit }
-import ./playing {
+import ./machine { ticks_per_exit }
+import ./page_helpers {
   Ear, advice, figures, request, score, start_game, tip_by_click, tip_by_space, wait_for_beat,
   wait_for_exit,
 }
+import ./rule_helpers { play_and_look }
 import ./speaker { Speaker }
 
 const opening_advice = "Tip each marble as it reaches exit 3. That's one press on every beat."
@@ -11,31 +12,30 @@ const opening_advice = "Tip each marble as it reaches exit 3. That's one press o
 // Plays a game in which `wanted` chooses each exit from the beat on which the marble went in, or
 // else leaves it to the exit that fills every beat. `look` sees the game after each press, and
 // whenever a beat starts or another exit lights up.
-fn play(beats: Int, wanted: fn(Int) -> Int?, look: fn(Session)) -> Session {
+fn game_after(beats: Int, wanted: fn(Int) -> Int?, look: fn(Session)) -> Session {
   var game = Session.game()
-  for _ in 0..beats * ticks_per_beat {
-    _ = game.advance()
-    if game.machine.tick % (ticks_per_exit / 2) == 0 { look(game) }
-    while game.takes_presses() and game.machine.aim() is some(aim) {
-      if aim.exit < (wanted(aim.entered) else game.machine.marble_count()) { break }
-      _ = game.press()
-      look(game)
-    }
-  }
+  play_and_look(
+    edit game,
+    beats,
+    (now, aim) => aim.exit >= (wanted(aim.entered) else now.machine.marble_count()),
+    (now, events) => if not events.is_empty() or now.machine.tick % (ticks_per_exit / 2) == 0 {
+      look(now)
+    },
+  )
 
   game
 }
 
 test "the coach doesn't say that nine are in play after a clash that follows a win" {
   // The game is won on beat 139, and the 8 meets the 9 ahead of it on beat 142.
-  game = play(142, beat => if beat == 134 { 8 } else { none }, _ => {})
+  game = game_after(142, beat => if beat == 134 { 8 } else { none }, _ => {})
   expect game.has_won and game.machine.in_play() == 8
   expect advise(game, false).text == "You had already won, so a clash doesn't count."
 }
 
 test "the coach says how many marbles a clash of three has cost" {
   // With four marbles in play, a 5, a 4 and a 3 all come back on beat 25.
-  game = play(25, beat => if 20 <= beat <= 22 { 25 - beat } else { none }, _ => {})
+  game = game_after(25, beat => if 20 <= beat <= 22 { 25 - beat } else { none }, _ => {})
   expect game.most_in_play == 4 and game.machine.marble_count() == 2
   expect advise(game, false).text == "Clash! 2 marbles are lost. Let the crossed-out exits go by."
 }
@@ -45,7 +45,7 @@ test "whenever the coach counts marbles, it counts them rightly" (offsets: [u8; 
   set_time_limit(120s)
   for clean_beats in [0, 20, 50, 133] {
     var marbles = first_marbles, lost = 0
-    _ = play(
+    _ = game_after(
       clean_beats + 20,
       beat => offsets.get(beat - clean_beats - 1).map(offset => 2 + Int(offset) % 8),
       game => {
@@ -86,7 +86,7 @@ test "whatever exit the coach tells the player to take, they can take it safely"
 ) {
   set_time_limit(120s)
   for clean_beats in [0, 10, 26, 50] {
-    _ = play(
+    _ = game_after(
       clean_beats + 16,
       beat => offsets.get(beat - clean_beats - 1).map(offset => 2 + Int(offset) % 9),
       game => {
@@ -198,7 +198,7 @@ test "a waiting marble is put off while the request is under way" with test_tabs
 
 // The coach's words at the end of some beats, in which each marble takes the next of these exits.
 fn advice_after(exits: Str, beats: Int) -> Text {
-  game = play(beats, beat => exits.bytes.get(beat - 1)?.to_digit(10) else 10, _ => {})
+  game = game_after(beats, beat => exits.bytes.get(beat - 1)?.to_digit(10) else 10, _ => {})
   advise(game, false).text
 }
 

@@ -1,5 +1,5 @@
 import test_tabs { BrowserTab, css, wait }
-import ./playing {
+import ./page_helpers {
   Ear, advice, figures, most_kept, open_page, press_all, start_game, tally, tip_by_click,
   wait_for_exit,
 }

@@ -1,6 +1,5 @@
 import ./names { classics }
-
-fn parsed(digits: Str) -> Pattern { Pattern.parse(digits) else panic("not a pattern") }
+import ./rule_helpers { parsed }
 
 test "the juggler has as many balls as the pattern needs, and none of them jumps" {
   for pattern in classics + [parsed("999000000"), parsed("4233")] {

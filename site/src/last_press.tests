@@ -1,6 +1,6 @@
 // What Space does once a game is over, when the player may still be keeping the beat.
 import test_tabs { BrowserTab, css, wait }
-import ./playing {
+import ./page_helpers {
   Ear, has_scrolled, is_in_view, lose, lose_by_hand, score, start_game, tally, tip_by_space,
 }
 import ./speaker { Speaker }

@@ -1,4 +1,6 @@
-fn name_for(digits: Str) -> Text { name_of(Pattern.parse(digits) else panic("not a pattern")) }
+import ./rule_helpers { parsed }
+
+fn name_for(digits: Str) -> Text { name_of(parsed(digits)) }
 
 expect name_for("3") == "The Cascade"
 expect name_for("342") == "The W"

@@ -1,21 +1,13 @@
 // What New game does to a game that is under way.
 import test_tabs { BrowserTab, css, role, wait }
-import ./playing {
-  Ear, figures, lose, open_page, press_all, start_game, tip_by_click, wait_for_exit,
+import ./page_helpers {
+  Ear, figures, lose, open_page, press_all, snapshot, start_game, tip_by_click, wait_for_exit,
 }
 import ./speaker { Speaker }
 
 with test_tabs, Speaker = Ear {}
 
 fn is_asking(tab: BrowserTab) -> Bool { tab.is_visible("Start a new game?") }
-
-// Where the screw and the first three marbles are, with the trips so far and the figures.
-fn snapshot(tab: BrowserTab) -> List<Text> {
-  moving = [".timeline > g", ".machine .color-0", ".machine .color-1", ".machine .color-2"]
-  moving.filter_map(part => tab.attribute(css(part), "transform"))
-    + tab.texts(css(".timeline .digit"))
-    + figures(tab)
-}
 
 fn expect_new_game(tab: BrowserTab) {
   expect not is_asking(tab) and not tab.is_visible("Paused") and tab.is_focused("Tip")

@@ -1,5 +1,5 @@
 import test_tabs { BrowserTab, css, wait }
-import ./playing { Ear, start_game }
+import ./page_helpers { Ear, start_game }
 import ./speaker { Speaker }
 
 with test_tabs, Speaker = Ear {}

@@ -4,7 +4,7 @@ import test_tabs { BrowserTab, css, wait }
 import ./coach { advise }
 import ./machine { lowest_exit, ticks_per_exit }
 import ./pattern { Pattern }
-import ./playing { Ear, figures, has_scrolled, is_in_view, open_page, tally, wait_for_end }
+import ./page_helpers { Ear, figures, has_scrolled, is_in_view, open_page, tally, wait_for_end }
 import ./requests { first_requests, lists, requests_after }
 import ./session { Session }
 import ./speaker { Speaker }

@@ -1,4 +1,4 @@
-import ./pattern { Pattern }
+import ./rule_helpers { fills_every_beat, parsed, play }
 
 fn beat_ms(pace: Pace, session: Session) -> Text {
   (F64(ticks_per_beat) / pace.ticks_per_ms(session)).to_fixed(0)
@@ -7,16 +7,12 @@ fn beat_ms(pace: Pace, session: Session) -> Text {
 test "a game quickens with each new marble" {
   var game = Session.game()
   expect beat_ms(:steady, game) == "1400"
-  while game.machine.in_play() < 5 {
-    _ = game.advance()
-    if game.machine.aim()?.exit == game.machine.marble_count() { _ = game.press() }
-  }
-
+  while game.machine.in_play() < 5 { _ = play(edit game, 1, fills_every_beat) }
   expect beat_ms(:steady, game) == "1232"
 }
 
 test "a demo keeps its pace however many marbles it has, and doesn't wait for a hand" {
-  demo = Session.demo(Pattern.parse("9") else panic("not a pattern"))
+  demo = Session.demo(parsed("9"))
   expect beat_ms(:steady, demo) == "1400" and not Pace.by_hand.waits_for_hand(demo)
 }
 

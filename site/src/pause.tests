@@ -1,6 +1,8 @@
 // Where "Paused" is, for a player who has to see the screw before carrying on.
-import test_tabs { BoundingBox, BrowserTab, css, open_blank_tab, wait }
-import ./playing { Ear, beats_gone, is_in_view, press_all, start_game, wait_for_exit }
+import test_tabs { BoundingBox, BrowserTab, css, wait }
+import ./page_helpers {
+  Ear, beats_gone, is_in_view, open_page, open_phone, press_all, start_game, wait_for_exit,
+}
 import ./speaker { Speaker }
 
 with test_tabs, Speaker = Ear {}
@@ -40,9 +42,7 @@ fn middle_of(machine: BoundingBox) -> BoundingBox {
 
 test "in a window of any shape, Paused is in view, moves nothing, and is clear of the screw and exits" {
   set_time_limit(120s)
-  tab = open_blank_tab()
-  if each(false, true) { tab.add_touch_screen() }  // That makes the buttons bigger.
-  tab.visit("/")
+  tab = if each(false, true) { open_phone() } else { open_page() }  // Touch has bigger buttons.
   tab.click("By hand")
   tab.click("Play")
   press_all(tab, "right ".repeat(8))

@@ -1,6 +1,6 @@
 // Which choices each tab keeps, and which it shares.
 import test_tabs { BrowserTab, css }
-import ./playing { Ear, figures, open_page, score, tip_by_space }
+import ./page_helpers { Ear, figures, open_page, score, tip_by_space }
 import ./speaker { Speaker }
 
 with test_tabs, Speaker = Ear {}

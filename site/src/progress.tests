@@ -1,6 +1,6 @@
 // The best score at each pace.
 import test_tabs { BrowserTab }
-import ./playing {
+import ./page_helpers {
   Ear, figures, lose, most_kept, open_page, request, score, start_game, tip_by_space, wait_for_beat,
   wait_for_card,
 }

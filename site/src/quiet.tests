@@ -2,7 +2,7 @@
 import test_tabs { BrowserTab, wait }
 import ./layout { exits }
 import ./machine { Exit, Machine, Roller, ticks_per_beat, ticks_per_exit, top_exit }
-import ./playing { Ear, beats_gone, lose, lose_by_hand, start_game, tip_by_space }
+import ./page_helpers { Ear, beats_gone, lose, lose_by_hand, start_game, tip_by_space }
 import ./session { Event, Session }
 import ./speaker { Speaker }
 import ./tune { Voice, notes_for }
@@ -39,7 +39,7 @@ fn Player.wants(self, machine: Machine, aim: Roller) -> Bool {
 }
 
 // Plays By hand, both on the page and on a session of its own, and returns that and its events.
-fn play_to_end(tab: BrowserTab, player: Player) -> (Session, List<Event>) {
+fn play_alongside(tab: BrowserTab, player: Player) -> (Session, List<Event>) {
   var game = Session.game(), events = List<Event>()
   while not game.is_over() {
     tab.press("right")
@@ -61,7 +61,7 @@ test "however a game ends, all of it is heard, and then only a pattern that's cr
   player = players[each(0..players.size)]
   tab = start_game()
   tab.click("By hand")
-  (finished, events) = play_to_end(tab, player)
+  (finished, events) = play_alongside(tab, player)
 
   var game = finished, late = List<Event>()
   for _ in 0..12 * ticks_per_beat {

@@ -1,5 +1,5 @@
 import test_tabs { css }
-import ./playing {
+import ./page_helpers {
   Ear, lose, open_page, request, score, start_game, tip_by_space, wait_for_beat, wait_for_card,
 }
 import ./speaker { Speaker }

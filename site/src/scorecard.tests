@@ -1,4 +1,4 @@
-fn parsed(digits: Str) -> Pattern { Pattern.parse(digits) else panic("not a pattern") }
+import ./rule_helpers { parsed }
 
 // The score after each of these patterns is credited.
 fn scores(patterns: Str, requests: List<Pattern> = []) -> List<Int> {

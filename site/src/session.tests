@@ -1,19 +1,6 @@
 import ./machine { Exit, ticks_per_beat, ticks_per_exit }
 import ./names { classics }
-
-// Plays for some beats, and presses whenever `wants` approves of the trip that a press would start.
-fn play(edit session: Session, beats: Int, wants: fn(Machine, Roller) -> Bool) -> List<Event> {
-  var events = List<Event>()
-  for _ in 0..beats * ticks_per_beat {
-    if session.is_over() { break }
-    events.append(session.advance())
-    while session.machine.aim() is some(aim) and wants(session.machine, aim) {
-      events.append(session.press())
-    }
-  }
-
-  events
-}
+import ./rule_helpers { fills_every_beat, follows_cue, parsed, play, play_to_end }
 
 fn play_exit(edit session: Session, beats: Int, exit: Exit) -> List<Event> {
   play(edit session, beats, (_, aim) => aim.exit == exit)
@@ -46,7 +33,7 @@ test "a clash costs a marble and the whole run, and the game ends with one marbl
   _ = play(edit session, 12, (_, aim) => aim.exit == (if aim.entered == 8 { 4 } else { 3 }))
   expect session.lamps == 0 and session.machine.in_play() == 2 and not session.is_over()
 
-  _ = play(edit session, 20, (machine, aim) => machine.is_booked(aim.due()) or aim.exit == 5)
+  _ = play(edit session, 20, (game, aim) => game.machine.is_booked(aim.due()) or aim.exit == 5)
   expect session.has_lost() and session.clashes == 2
 }
 
@@ -58,7 +45,7 @@ test "neither doing nothing nor always waiting for the top exit gets anywhere" {
 
 test "the game can be won by moving up an exit for each new marble" {
   var session = Session.game()
-  _ = play(edit session, 200, (machine, aim) => aim.exit == machine.marble_count())
+  play_to_end(edit session, fills_every_beat)
   expect session.has_won and session.clashes == 0 and session.most_in_play == 9
   expect session.patterns.map(found => found.digits()) == ["3", "4", "5", "6", "7", "8", "9"]
 }
@@ -82,26 +69,12 @@ test "whoever presses only for free beats never has a clash" (presses: List<u8>)
   expect session.clashes == 0 and session.machine.marble_count() >= first_marbles
 }
 
-fn parsed(digits: Str) -> Pattern { Pattern.parse(digits) else panic("not a pattern") }
-
-fn follow_lesson(edit lesson: Session, beats: Int) -> List<Event> {
-  var events = List<Event>()
-  for _ in 0..beats * ticks_per_beat {
-    events.append(lesson.advance())
-    while lesson.machine.aim() is some(aim) and aim.exit == lesson.cue() {
-      events.append(lesson.press())
-    }
-  }
-
-  events
-}
-
 test "every pattern in the book can be learned, and is credited as its last lamp is lit" {
   for pattern in classics + [parsed("900000000"), parsed("4233")] {
     var lesson = Session.lesson(pattern)
     while lesson.lamps < lesson.lamp_count() {
       expect lesson.patterns.is_empty() and lesson.machine.beat() < 30
-      expect not follow_lesson(edit lesson, 1).has(:slipped)
+      expect not play(edit lesson, 1, follows_cue).has(:slipped)
     }
 
     expect lesson.patterns == [pattern] and not lesson.is_over()
@@ -124,9 +97,9 @@ test "a lesson starts again after a marble is tipped too early" {
   var lesson = Session.lesson(parsed("423"))
   expect play_exit(edit lesson, 2, 3).has(:slipped)
   expect lesson.slip?.wanted == 4 and lesson.slip?.was_early == true and lesson.cue() is none
-  _ = follow_lesson(edit lesson, 2)
+  _ = play(edit lesson, 2, follows_cue)
   expect lesson.slip is none and lesson.machine.hopper.size == 3
-  expect follow_lesson(edit lesson, 10).has(:credited(parsed("423")))
+  expect play(edit lesson, 10, follows_cue).has(:credited(parsed("423")))
 }
 
 test "a marble that is carried past its exit is a slip, even at the top" {
@@ -148,7 +121,7 @@ test "a press that's too late is a slip, even before the screw has moved on" {
 
 test "a game that is over keeps its result, and takes no more presses" {
   var session = Session.game()
-  _ = play(edit session, 200, (machine, aim) => aim.exit == machine.marble_count())
+  play_to_end(edit session, fills_every_beat)
   for _ in 0..20 * ticks_per_beat {
     _ = session.advance()
     expect session.press().is_empty() and session.has_won and session.lamps == 22
@@ -159,12 +132,14 @@ test "a game that is over keeps its result, and takes no more presses" {
 // Returns the game, and how many lamps were lit after each beat.
 fn play_exits(exits: Str, beats: Int) -> (Session, List<Int>) {
   var session = Session.game(), lamps = List<Int>(), turn = 0
-  for _ in 0..beats * ticks_per_beat {
-    if session.advance().any(event => event is :beat(_)) { lamps.push(session.lamps) }
-    while session.machine.aim() is some(aim) and exits.bytes.get(turn)?.to_digit(10) == aim.exit {
-      _ = session.press()
-      turn += 1
-    }
+  for _ in 0..beats {
+    _ = play(edit session, 1, (_, aim) => {
+      is_next = exits.bytes.get(turn)?.to_digit(10) == aim.exit
+      if is_next { turn += 1 }
+      is_next
+    })
+
+    lamps.push(session.lamps)
   }
 
   (session, lamps)
@@ -201,8 +176,8 @@ test "a lost game lights no lamp, even for a catch" {
 test "a won game keeps its full row of lamps through a clash that was already on its way" {
   // The game is won on beat 139, and the 8 meets the 9 ahead of it on beat 142.
   var session = Session.game()
-  _ = play(edit session, 139, (machine, aim) => {
-    aim.exit == (if aim.entered == 134 { 8 } else { machine.marble_count() })
+  _ = play(edit session, 139, (game, aim) => {
+    aim.exit == (if aim.entered == 134 { 8 } else { game.machine.marble_count() })
   })
 
   for _ in 0..3 * ticks_per_beat { _ = session.advance() }
@@ -212,12 +187,12 @@ test "a won game keeps its full row of lamps through a clash that was already on
 
 test "a lesson's lamps stay full until a slip, and its pattern outlasts the fresh start" {
   var lesson = Session.lesson(parsed("423"))
-  _ = follow_lesson(edit lesson, 40)
+  _ = play(edit lesson, 40, follows_cue)
   expect lesson.lamps == 6 and lesson.lamp_count() == 6
 
   // The marble from beat 40 wants exit 4.
   expect play_exit(edit lesson, 1, 2).has(:slipped) and lesson.lamps == 0
-  _ = follow_lesson(edit lesson, 2)
+  _ = play(edit lesson, 2, follows_cue)
   expect lesson.machine.beat() == 0 and lesson.patterns == [parsed("423")]
 }
 
@@ -249,7 +224,7 @@ test "every pattern of up to four beats that a player could invent has a lesson 
   expect patterns.has(parsed("4233")) and not patterns.has(parsed("744"))
   for pattern in patterns {
     var lesson = Session.lesson(pattern)
-    expect not follow_lesson(edit lesson, 20).has(:slipped)
+    expect not play(edit lesson, 20, follows_cue).has(:slipped)
     expect lesson.patterns == [pattern] and lesson.lamps == lesson.lamp_count()
     expect Pattern.parse(pattern.digits()) == pattern
   }
@@ -258,7 +233,7 @@ test "every pattern of up to four beats that a player could invent has a lesson 
 test "plain juggling scores each new number of marbles" {
   var session = Session.game(), scores = List<Int>()
   while not session.is_over() {
-    _ = play(edit session, 1, (machine, aim) => aim.exit == machine.marble_count())
+    _ = play(edit session, 1, fills_every_beat)
     scores.push_unique(session.scorecard.score())
   }
 
@@ -269,8 +244,8 @@ test "the beat that ends a game is the last that can score" {
   // Three spills put the win off until beat 142, and leave Full House to the marbles after them.
   for (last_spill, score) in [(124, 420), (125, 330)] {
     var session = Session.game()
-    _ = play(edit session, 200, (machine, aim) => {
-      aim.exit == machine.marble_count() and not [112, 120, last_spill].has(aim.entered)
+    play_to_end(edit session, (game, aim) => {
+      fills_every_beat(game, aim) and not [112, 120, last_spill].has(aim.entered)
     })
 
     expect session.has_won and session.machine.beat() == 142
@@ -281,7 +256,7 @@ test "the beat that ends a game is the last that can score" {
 
 test "lessons and demos never score or meet a request" {
   var lesson = Session.lesson(parsed("423"))
-  events = follow_lesson(edit lesson, 10)
+  events = play(edit lesson, 10, follows_cue)
   expect events.has(:credited(parsed("423"))) and not events.any(event => event is :met_request(_))
   expect lesson.request() is none
   expect lesson.scorecard.score() == 0 and Session.demo(parsed("423")).scorecard.score() == 0

@@ -1,5 +1,5 @@
 import test_tabs { css }
-import ./playing { start_game, tip_by_click }
+import ./page_helpers { start_game, tip_by_click }
 
 test "the real speaker plays without a complaint from the browser" with test_tabs {
   set_time_limit(120s)

@@ -1,18 +1,9 @@
 // What a finger does on a small phone, where the page is taller than the window.
-import test_tabs { BrowserTab, css, open_blank_tab, wait }
-import ./playing { Ear, has_scrolled, lose, wait_for_exit }
+import test_tabs { css, wait }
+import ./page_helpers { Ear, has_scrolled, lose, open_phone, wait_for_exit }
 import ./speaker { Speaker }
 
 with test_tabs, Speaker = Ear {}
-
-fn open_phone() -> BrowserTab {
-  tab = open_blank_tab()
-  tab.add_touch_screen()
-  tab.resize(375, 667)
-  tab.visit("/")
-  tab.set_frame_rate(10)
-  tab
-}
 
 test "a finger that slides on the machine tips one marble as it lands, and doesn't scroll" {
   set_time_limit(120s)

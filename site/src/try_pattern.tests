@@ -1,7 +1,7 @@
 // The box at the top of the pattern book.
 import test_tabs { BrowserTab, css, wait }
-import ./playing {
-  Ear, advice, beats_gone, figures, open_page, press_all, score, start_game, tip_by_space,
+import ./page_helpers {
+  Ear, beats_gone, figures, open_page, press_all, score, snapshot, start_game, tip_by_space,
   wait_for_exit,
 }
 import ./speaker { Speaker }
@@ -137,10 +137,6 @@ test "keys typed in the box aren't shortcuts, and the game waits while a pattern
   expect tab.texts(css(".placard")) == ["The Jaunty Wren 7535"]
   tab.click("Back to game")
   expect figures(tab).first() == "3 of 9" and score(tab) == "30"
-}
-
-fn snapshot(tab: BrowserTab) -> List<Text> {
-  tab.texts(css(".timeline .digit")) + figures(tab) + ["{beats_gone(tab)}", advice(tab), score(tab)]
 }
 
 test "no key in the box changes a game that's waiting, on the machine or behind a lesson" {

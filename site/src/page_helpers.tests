@@ -1,5 +1,5 @@
 // Helpers for the page tests.
-import test_tabs { BrowserTab, css, open_tab, wait }
+import test_tabs { BrowserTab, css, open_blank_tab, open_tab, wait }
 import ./speaker { Speaker }
 import ./tune { Note }
 
@@ -19,6 +19,15 @@ pub Ear is Speaker {
 // Every frame has to be drawn, so a low frame rate keeps the tests quick.
 pub fn open_page() -> BrowserTab {
   tab = open_tab("/")
+  tab.set_frame_rate(10)
+  tab
+}
+
+pub fn open_phone() -> BrowserTab {
+  tab = open_blank_tab()
+  tab.add_touch_screen()
+  tab.resize(375, 667)
+  tab.visit("/")
   tab.set_frame_rate(10)
   tab
 }
@@ -56,6 +65,16 @@ pub fn beats_gone(tab: BrowserTab) -> F64 {
   x = slide.strip_prefix("translate(")?.strip_suffix(" 0)")?.to_float()
     else panic("it has no slide")
   -x / 28.0
+}
+
+// Where the screw and the first three marbles are, with the trips so far and all that the panel
+// says.
+pub fn snapshot(tab: BrowserTab) -> List<Text> {
+  moving = [".timeline > g", ".machine .color-0", ".machine .color-1", ".machine .color-2"]
+  moving.filter_map(part => tab.attribute(css(part), "transform"))
+    + tab.texts(css(".timeline .digit"))
+    + figures(tab)
+    + [advice(tab), score(tab)]
 }
 
 pub fn press_all(tab: BrowserTab, keys: Str) {
