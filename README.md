@@ -264,7 +264,7 @@ diary are checked at run time wherever the compiler couldn't prove them.
   compares them after every beat.
 - way.tests compares the way to a request with a slow search, in generated games that stray from it.
   It also finds a way to every request from every position of the marbles.
-- obeying.tests obeys the star for all 144 sets of requests, with each press coming either before or
+- winning.tests obeys the star for all 144 sets of requests, with each press coming either before or
   after its marble is level with the exit.
 - lookup.tests compares the box's answers with a slow reading of its table, which plays each pattern's
   lesson to see if the screw can do it. It tries all entries of up to four digits, and generated longer

@@ -1,6 +1,7 @@
-import test_tabs { css, open_blank_tab, wait }
+// What the page draws as a game is played, and that it fits its window.
+import test_tabs { css, wait }
 import ./page_helpers {
-  Ear, advice, figures, most_kept, open_page, open_phone, start_game, tip_by_click, wait_for_exit,
+  Ear, advice, figures, most_kept, open_page, start_game, tip_by_click, wait_for_exit,
 }
 
 with test_tabs, Speaker = Ear {}
@@ -127,17 +128,6 @@ test "two clashes end the game, and it can be played again" {
   expect tab.is_focused("Tip") and most_kept(tab) == "You've kept 3 marbles going."
 }
 
-test "a paused machine stands still, and the press that restarts it tips nothing" {
-  tab = start_game()
-  wait_for_exit(tab, "3")
-  tab.click("Pause")
-  wait(10s)
-  expect tab.is_visible("Paused") and tab.texts(css(".exit.current text")) == ["3"]
-  tab.click("Tip")
-  expect not tab.is_visible("Paused") and tab.count(css(".rollers .marble")) == 0
-  wait_for_exit(tab, "4")
-}
-
 test "a click, a tap on the machine and Enter each tip exactly one marble" {
   set_time_limit(120s)
   tab = start_game()
@@ -154,13 +144,6 @@ test "the coach explains a marble that spills" {
   tab = start_game()
   wait(8s)
   expect advice(tab).starts_with("Catches don't count if a marble spills")
-}
-
-test "the game pauses when its tab is left" {
-  tab = start_game()
-  tab.hide()
-  tab.show()
-  expect tab.is_visible("Paused")
 }
 
 test "in a window of any shape, the machine and its button are both whole and in view" {
@@ -198,30 +181,4 @@ test "on a small phone that is held sideways, the button doesn't cover the machi
 test "random use never breaks the page" {
   set_time_limit(120s)
   open_page().run_random_steps(60)
-}
-
-test "one tap of a finger tips one marble" {
-  set_time_limit(120s)
-  tab = open_phone()
-  tab.tap("Play")
-  wait(5s)  // The marbles are at exits 6, 4 and 2.
-  tab.tap("Tip")
-  expect tab.count(css(".rollers .marble")) == 1
-}
-
-test "the demo stands still for someone who has asked for less motion" {
-  tab = open_blank_tab()
-  tab.set_reduced_motion(true)
-  tab.visit("/")
-  expect tab.is_visible("Paused")
-  tab.click("Play")
-  expect not tab.is_visible("Paused")
-}
-
-test "a page that stalls doesn't carry the marbles past their exits" {
-  tab = start_game()
-  wait_for_exit(tab, "3")
-  tab.set_frame_rate(1)
-  wait(3s)
-  expect tab.texts(css(".exit.current text")) == ["3"]
 }

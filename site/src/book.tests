@@ -1,3 +1,4 @@
+// The pattern book, its lessons and demos, and how finds are saved.
 import test_tabs { BrowserTab, css, wait }
 import ./page_helpers {
   Ear, advice, figures, lose, most_kept, open_page, start_game, tip_by_click, tip_by_space,

@@ -1,11 +1,32 @@
-// What Space does once a game is over, when the player may still be keeping the beat.
+// What Space does during a game, and once it's over, when the player may still be keeping the beat.
 import test_tabs { BrowserTab, css, wait }
 import ./page_helpers {
-  Ear, has_scrolled, is_in_view, lose, lose_by_hand, score, start_game, tally, tip_by_space,
+  Ear, has_scrolled, is_in_view, lose, lose_by_hand, open_page, rolling, score, start_game, tally,
+  tip_by_space, wait_for_exit,
 }
 import ./speaker { Speaker }
 
 with test_tabs, Speaker = Ear {}
+
+test "Space starts the game, and then tips one marble however long it's held" {
+  tab = open_page()
+  tab.press("space")
+  wait_for_exit(tab, "6")
+  tab.key_down("space")
+  tab.key_repeat("space")
+  tab.key_up("space")
+  expect rolling(tab) == 1
+}
+
+test "Space still tips after another button has been clicked, and doesn't press that button" {
+  tab = start_game()
+  tab.click("New game")
+  tab.click("Pause")
+  tab.click("Resume")
+  wait_for_exit(tab, "3")
+  tab.press("space")
+  expect rolling(tab) == 1 and not tab.is_visible("Paused")
+}
 
 const first_loss: List<Text> = ["Score 30", "0 of 6 requests met", "New best at Steady!"]
 

@@ -1,3 +1,4 @@
+// The patterns that the result card lists.
 import test_tabs { BrowserTab, css, wait }
 import ./page_helpers { Ear, start_game }
 import ./speaker { Speaker }

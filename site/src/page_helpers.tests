@@ -49,6 +49,8 @@ pub fn request(tab: BrowserTab) -> Text {
   tab.texts(css(".request dd")).join("") + (if tab.count(css(".tick")) > 0 { " ✓" } else { "" })
 }
 
+pub fn rolling(tab: BrowserTab) -> Int { tab.count(css(".rollers .marble")) }
+
 pub fn tally(tab: BrowserTab) -> List<Text> { tab.texts(css(".tally > *")) }
 
 // What the pattern book says about the most marbles that have been kept going.

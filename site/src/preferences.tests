@@ -1,5 +1,5 @@
-// Which choices each tab keeps, and which it shares.
-import test_tabs { BrowserTab, css }
+// What the player's choices do, which of them each tab keeps, and which it shares.
+import test_tabs { BrowserTab, css, wait }
 import ./page_helpers { Ear, figures, open_page, score, tip_by_space }
 import ./speaker { Speaker }
 
@@ -77,4 +77,16 @@ test "muting doesn't undo a pace that another tab has only just saved" {
   expect pace_shown(tab) == "Steady"
   tab.reload()
   expect pace_shown(tab) == "Gentle" and tab.is_visible("Unmute")
+}
+
+test "each pace has its own length of beat, and is remembered" {
+  for (pace, beats) in [("Gentle", 5), ("Steady", 7), ("Brisk", 11)] {
+    tab = open_page()
+    tab.click(pace)
+    tab.reload()
+    tab.click("Play")
+    wait(10_800ms)
+    expect tab.count(css(".timeline .digit")) == beats
+    tab.close()
+  }
 }

@@ -1,3 +1,4 @@
+// The score and the request, as the page shows them.
 import test_tabs { css }
 import ./page_helpers {
   Ear, lose, open_page, request, score, start_game, tip_by_space, wait_for_beat, wait_for_card,

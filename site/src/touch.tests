@@ -5,6 +5,15 @@ import ./speaker { Speaker }
 
 with test_tabs, Speaker = Ear {}
 
+test "one tap of a finger tips one marble" {
+  set_time_limit(120s)
+  tab = open_phone()
+  tab.tap("Play")
+  wait(5s)  // The marbles are at exits 6, 4 and 2.
+  tab.tap("Tip")
+  expect tab.count(css(".rollers .marble")) == 1
+}
+
 test "a finger that slides on the machine tips one marble as it lands, and doesn't scroll" {
   set_time_limit(120s)
   tab = open_phone()

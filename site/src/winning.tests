@@ -1,14 +1,46 @@
-// Whole games, played by someone who obeys the star, and takes the lowest open exit if there's
-// none.
+// Whole games that are won, by plain juggling or by obeying the star.
 import test_tabs { BrowserTab, css, wait }
 import ./coach { advise }
 import ./machine { lowest_exit, ticks_per_exit }
 import ./pattern { Pattern }
-import ./page_helpers { Ear, figures, has_scrolled, is_in_view, open_page, tally, wait_for_end }
+import ./page_helpers {
+  Ear, advice, figures, has_scrolled, is_in_view, most_kept, open_page, start_game, tally,
+  wait_for_end,
+}
 import ./requests { first_requests, lists, requests_after }
 import ./session { Session }
 import ./speaker { Speaker }
 
+test "a whole game can be won" with test_tabs, Speaker = Ear {} {
+  set_time_limit(120s)
+  tab = start_game()
+  tab.click("By hand")
+  for marbles in 3..=9 {
+    // A run needs 2n + 4 lamps, so the number of lamps tells when to move up an exit.
+    while tab.count(css(".lamp")) == 2 * marbles + 4 and tab.is_enabled("Tip") {
+      tab.press("right")
+      wait(300ms)
+      if tab.texts(css(".exit.current text")) == ["{marbles}"] { tab.press("space") }
+    }
+  }
+
+  expect figures(tab) == ["9 of 9", "22 of 22", "420 at By hand"]
+    and tab.texts(css(".found-count")) == ["7"]
+  expect advice(tab) == "All nine marbles are in play, and there's no room for more."
+  wait(1s)
+  expect tab.is_visible("You kept 9 marbles going, with 0 clashes.")
+  expect tally(tab) == ["Score 420", "0 of 6 requests met", "New best at By hand!"]
+  expect tab.texts(css(".result li")) == [
+    "The Cascade 3", "The Fountain 4", "Five Cascade 5", "Six Fountain 6", "Seven Cascade 7",
+    "Eight Fountain 8", "Full House 9",
+  ]
+
+  tab.press("n")
+  expect figures(tab) == ["0 of 9", "0 of 10", "420 at By hand"]
+  expect most_kept(tab) == "You've kept 9 marbles going."
+}
+
+// A player who obeys the star takes the lowest open exit if there's none.
 fn is_time_to_press(game: Session) -> Bool {
   aim = game.machine.aim() else return false
   game.takes_presses()

@@ -1,13 +1,39 @@
-// What's heard as a game ends, and afterwards.
+// What's heard while the machine runs, as a game ends, and afterwards.
 import test_tabs { BrowserTab, wait }
 import ./layout { exits }
 import ./machine { Exit, Machine, Roller, ticks_per_beat, ticks_per_exit, top_exit }
-import ./page_helpers { Ear, beats_gone, lose, lose_by_hand, start_game, tip_by_space }
+import ./page_helpers {
+  Ear, beats_gone, lose, lose_by_hand, open_page, start_game, tip_by_click, tip_by_space,
+}
 import ./session { Event, Session }
 import ./speaker { Speaker }
 import ./tune { Voice, notes_for }
 
 with test_tabs, Speaker = Ear {}
+
+test "each exit chimes its own note, until the page is muted" {
+  tab = open_page()
+  wait(5s)
+  tab.click("Play")
+  tip_by_click(tab, "423")
+  expect Speaker.chimes == [329.6, 261.6, 293.7]
+
+  tab.press("m")
+  tab.reload()
+  tab.click("Play")
+  tip_by_click(tab, "3")
+  tab.click("Unmute")
+  tip_by_click(tab, "4")
+  expect Speaker.chimes[3..] == [329.6]
+}
+
+test "turning the sound on is enough to hear the opening demo" (by_key: Bool) {
+  tab = open_page()
+  tab.store(:local, "preferences", `{"is_sound_on": false}`)
+  if by_key { tab.press("m") } else { tab.click("Unmute") }
+  wait(5s)
+  expect tab.is_visible("Mute") and not Speaker.chimes.is_empty()
+}
 
 test "a lost game buzzes and then falls quiet, and the next one sounds as usual" {
   set_time_limit(120s)
