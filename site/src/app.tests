@@ -1,7 +1,8 @@
 // What the page draws as a game is played, and that it fits its window.
 import test_tabs { css, wait }
 import ./page_helpers {
-  Ear, advice, figures, most_kept, open_page, start_game, tip_by_click, wait_for_exit,
+  Ear, advice, figures, most_kept, open_page, press_all, score, start_game, tip_by_click,
+  wait_for_exit,
 }
 
 with test_tabs, Speaker = Ear {}
@@ -77,6 +78,22 @@ test "the juggler waits for two whole rounds, and then performs the pattern unde
   paused_at = tab.attribute(css(".stage .color-0"), "transform")
   wait(300ms)
   expect tab.attribute(css(".stage .color-0"), "transform") == paused_at
+}
+
+test "README.md's example ends with a named pattern and its score" {
+  tab = open_page()
+  tab.click("By hand")
+  tab.click("Play")
+  press_all(tab, "right right")
+  for _ in 0..5 {
+    expect tab.count(css(".placard")) == 0
+    press_all(tab, "right right")
+    wait(300ms)
+    expect tab.texts(css(".exit.current text")) == ["3"]
+    tab.press("space")
+  }
+
+  expect tab.texts(css(".placard")) == ["The Cascade 3"] and score(tab) == "30"
 }
 
 test "the page opens on a demo, which a tap on the machine doesn't disturb" {

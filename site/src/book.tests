@@ -1,7 +1,7 @@
 // The pattern book, its lessons and demos, and how finds are saved.
 import test_tabs { BrowserTab, css, wait }
 import ./page_helpers {
-  Ear, advice, figures, lose, most_kept, open_page, start_game, tip_by_click, tip_by_space,
+  Ear, advice, figures, learn, lose, most_kept, open_page, start_game, tip_by_click, tip_by_space,
   wait_for_exit,
 }
 import ./speaker { Speaker }
@@ -13,11 +13,6 @@ fn juggled(tab: BrowserTab) -> List<Text> {
   names = tab.texts(css(".book .found h4"))
   tab.click("Close")
   names
-}
-
-fn learn(tab: BrowserTab, name: Str) {
-  tab.click("Pattern book")
-  tab.click("Learn {name}")
 }
 
 test "the book starts with nothing juggled, and watching a pattern doesn't change that" {

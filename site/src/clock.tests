@@ -1,7 +1,8 @@
 // When the screw turns: by itself, by hand, or not at all while it's paused.
 import test_tabs { BrowserTab, css, open_blank_tab, wait }
 import ./page_helpers {
-  Ear, advice, figures, open_page, press_all, rolling, start_game, wait_for_exit,
+  Ear, advice, figures, lose, open_page, press_all, rolling, start_game, tally, tip_by_space,
+  wait_for_card, wait_for_exit,
 }
 import ./speaker { Speaker }
 
@@ -16,6 +17,24 @@ test "a paused machine stands still, and the press that restarts it tips nothing
   tab.click("Tip")
   expect not tab.is_visible("Paused") and tab.count(css(".rollers .marble")) == 0
   wait_for_exit(tab, "4")
+}
+
+test "a finished game can be paused behind its card, and the next one isn't paused" {
+  set_time_limit(120s)
+  tab = start_game()
+  tip_by_space(tab, "333")
+  lose(tab)
+  (card, position) = (wait_for_card(tab), screw_position(tab))
+  for key in ["p", "space"] {
+    tab.press(key)
+    wait(1s)
+    expect screw_position(tab) == position and tab.is_visible("Resume")
+    expect tally(tab) == card and not tab.is_visible("Paused")
+  }
+
+  tab.click("Play again")
+  wait_for_exit(tab, "2")
+  expect tab.is_visible("Pause") and not tab.is_visible("Paused")
 }
 
 test "the game pauses when its tab is left" {

@@ -196,6 +196,20 @@ test "a waiting marble is put off while the request is under way" with test_tabs
   expect figures(tab).first() == "4 of 9" and request(tab) == "Leapfrog 534"
 }
 
+test "spills show on the timeline, but score nothing and break the way to the request"
+    with test_tabs, Speaker = Ear {} {
+  set_time_limit(120s)
+  tab = start_game()
+  tip_by_space(tab, "333423")
+  wait_for_beat(tab, 14)
+  expect tab.texts(css(".timeline .digit")).join("") == "33342399900000"
+  expect score(tab) == "30" and tab.count(css(".cue")) == 0
+
+  wait_for_beat(tab, 18)
+  expect score(tab) == "30" and advice(tab) == follow_the_w
+  expect star(tab) == "5" and tab.texts(css(".cue text")) == ["×2"]
+}
+
 // The coach's words at the end of some beats, in which each marble takes the next of these exits.
 fn advice_after(exits: Str, beats: Int) -> Text {
   game = game_after(beats, beat => exits.bytes.get(beat - 1)?.to_digit(10) else 10, _ => {})

@@ -28,6 +28,18 @@ test "Space still tips after another button has been clicked, and doesn't press 
   expect rolling(tab) == 1 and not tab.is_visible("Paused")
 }
 
+test "in a demo, Space presses Back to game, and tips nothing in that game" {
+  tab = start_game()
+  tip_by_space(tab, "333333")
+  tab.click("Pattern book")
+  tab.click("Watch The W")
+  expect tab.is_focused("Back to game")
+  tab.press("space")
+  expect tab.is_visible("Paused") and score(tab) == "30"
+  expect tab.texts(css(".placard")) == ["The Cascade 3"]
+  expect tab.texts(css(".timeline .digit")).join("") == "333333"
+}
+
 const first_loss: List<Text> = ["Score 30", "0 of 6 requests met", "New best at Steady!"]
 
 // Scores 30 and loses, in a game in which these buttons were clicked after the first tip.

@@ -1,7 +1,8 @@
 // What New game does to a game that is under way.
 import test_tabs { BrowserTab, css, role, wait }
 import ./page_helpers {
-  Ear, figures, lose, open_page, press_all, snapshot, start_game, tip_by_click, wait_for_exit,
+  Ear, figures, learn, lose, open_page, press_all, snapshot, start_game, tip_by_click,
+  wait_for_exit,
 }
 import ./speaker { Speaker }
 
@@ -71,8 +72,7 @@ test "a press that tips nothing, a spill and a lesson's tips leave nothing to as
   tab.click("Tip")
   wait(8s)
   expect tab.count(css(".rollers .marble")) == 1
-  tab.click("Pattern book")
-  tab.click("Learn The W")
+  learn(tab, "The W")
   tip_by_click(tab, "4")
   tab.press("n")
   expect_new_game(tab)

@@ -38,6 +38,11 @@ pub fn start_game() -> BrowserTab {
   tab
 }
 
+pub fn learn(tab: BrowserTab, name: Str) {
+  tab.click("Pattern book")
+  tab.click("Learn {name}")
+}
+
 pub fn advice(tab: BrowserTab) -> Text { tab.texts(css(".advice")).join("") }
 
 pub fn figures(tab: BrowserTab) -> List<Text> { tab.texts(css(".figures dd")) }

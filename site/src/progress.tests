@@ -1,8 +1,8 @@
 // The best score at each pace.
 import test_tabs { BrowserTab }
 import ./page_helpers {
-  Ear, figures, lose, most_kept, open_page, request, score, start_game, tip_by_space, wait_for_beat,
-  wait_for_card,
+  Ear, figures, learn, lose, most_kept, open_page, request, score, start_game, tally, tip_by_space,
+  wait_for_beat, wait_for_card,
 }
 import ./speaker { Speaker }
 
@@ -47,8 +47,7 @@ test "a lesson's tips and a press that tips nothing don't change the pace that a
   tab.press("space")
   tab.click("Brisk")
   tip_by_space(tab, "333333")
-  tab.click("Pattern book")
-  tab.click("Learn The W")
+  learn(tab, "The W")
   tab.click("Gentle")
   tip_by_space(tab, "4")
   tab.click("Back to game")
@@ -107,4 +106,29 @@ test "what was saved before there were scores is kept, and isn't taken for a sco
   tip_by_space(tab, "423423423")
   expect best(tab) == "190 at Brisk" and most_kept(tab) == "You've kept 9 marbles going."
   expect tab.stored(:local, "progress") == progress
+}
+
+test "a finished game keeps the pace that it counted for, and the next one doesn't" {
+  set_time_limit(120s)
+  tab = start_game()
+  tip_by_space(tab, "333")
+  lose(tab)
+  card = wait_for_card(tab)
+  tab.click("Brisk")
+  expect card == ["Score 30", "0 of 6 requests met", "New best at Steady!"]
+  expect tally(tab) == card and best(tab) == "30 at Steady"
+  tab.click("Play again")
+  expect best(tab) == "0 at Brisk"
+}
+
+test "a game that waits behind a lesson keeps its pace and its new best" {
+  set_time_limit(120s)
+  tab = start_game()
+  tip_by_space(tab, "333333")
+  learn(tab, "The W")
+  tab.click("Gentle")
+  tip_by_space(tab, "4")
+  for button in ["Steady", "Back to game", "Carry on"] { tab.click(button) }
+  lose(tab)
+  expect wait_for_card(tab) == ["Score 30", "0 of 6 requests met", "New best at Steady!"]
 }

@@ -1,7 +1,8 @@
 // The score and the request, as the page shows them.
 import test_tabs { css }
 import ./page_helpers {
-  Ear, lose, open_page, request, score, start_game, tip_by_space, wait_for_beat, wait_for_card,
+  Ear, learn, lose, open_page, request, score, start_game, tip_by_space, wait_for_beat,
+  wait_for_card,
 }
 import ./speaker { Speaker }
 
@@ -54,8 +55,7 @@ test "a lesson neither scores nor meets a request, and its pattern still can in 
   set_time_limit(120s)
   tab = start_game()
   tip_by_space(tab, "333333")
-  tab.click("Pattern book")
-  tab.click("Learn The W")
+  learn(tab, "The W")
   tip_by_space(tab, "423423423")
   expect tab.is_visible("New in your book!") and score(tab) == "" and request(tab) == ""
   expect tab.stored(:local, "scores") == `{"bests":[["steady",30]],"last_met":[]}`

@@ -3,7 +3,8 @@ import test_tabs { BrowserTab, wait }
 import ./layout { exits }
 import ./machine { Exit, Machine, Roller, ticks_per_beat, ticks_per_exit, top_exit }
 import ./page_helpers {
-  Ear, beats_gone, lose, lose_by_hand, open_page, start_game, tip_by_click, tip_by_space,
+  Ear, beats_gone, learn, lose, lose_by_hand, open_page, start_game, tip_by_click, tip_by_space,
+  wait_for_exit,
 }
 import ./session { Event, Session }
 import ./speaker { Speaker }
@@ -33,6 +34,20 @@ test "turning the sound on is enough to hear the opening demo" (by_key: Bool) {
   if by_key { tab.press("m") } else { tab.click("Unmute") }
   wait(5s)
   expect tab.is_visible("Mute") and not Speaker.chimes.is_empty()
+}
+
+test "a lesson's slip chimes and buzzes, and then only the beat is heard" {
+  tab = open_page()
+  learn(tab, "The Fountain")
+  tip_by_space(tab, "4")
+  wait_for_exit(tab, "3")
+  heard = Speaker.notes.size
+  tab.press("space")
+  expect Speaker.notes[heard..].map(note => note.voice) == [:chime, :buzz]
+
+  wait(5s)
+  later = Speaker.notes[heard + 2..]
+  expect not later.is_empty() and later.all(note => note.voice == :knock)
 }
 
 test "a lost game buzzes and then falls quiet, and the next one sounds as usual" {

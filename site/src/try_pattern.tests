@@ -1,7 +1,7 @@
 // The box at the top of the pattern book.
 import test_tabs { BrowserTab, css, wait }
 import ./page_helpers {
-  Ear, beats_gone, figures, open_page, press_all, score, snapshot, start_game, tip_by_space,
+  Ear, advice, beats_gone, figures, open_page, press_all, score, snapshot, start_game, tip_by_space,
   wait_for_exit,
 }
 import ./speaker { Speaker }
@@ -97,6 +97,20 @@ test "what can't be offered gets a reason and no card" {
   ] {
     expect answer(tab, typed) == reason and tab.count(css(".try li")) == 0
   }
+}
+
+test "marbles that go in two beats apart can be stuck, or leave together" {
+  tab = open_book()
+  expect answer(tab, "7023") == "One marble would be stuck behind another on the screw."
+  expect answer(tab, "6024") == "The Dapper Mole | 6024 | 3 marbles, worth 120"
+
+  usual = "Tip each marble at the starred exit until every lamp is lit."
+  tab.click("Learn The Dapper Mole")
+  expect advice(tab) == "{usual} Some marbles leave together, so press quickly."
+  tab.click("Pattern book")
+  tab.type(box, "504")
+  tab.click("Learn The Crafty Mole")
+  expect advice(tab) == usual
 }
 
 test "the answer follows each key, and the focus stays in the box" {
