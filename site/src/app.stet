@@ -3,6 +3,7 @@ import widgets/tooltips
 import ./book { Book }
 import ./commands
 import ./controls { Controls }
+import ./current
 import ./help { Help }
 import ./machine_view { MachinePicture }
 import ./notices { Paused, Result }
@@ -28,7 +29,7 @@ claim before progress.note_met(met) {
 
 // No game is started unless the page has found that there's none to lose, or the player has agreed.
 claim before Session.game(_) {
-  play.has_game_to_lose returned false or dialog.confirm returned true
+  current.has_game_to_lose returned false or dialog.confirm returned true
 }
 
 view Page() {
@@ -37,12 +38,12 @@ view Page() {
     <main>
       <Workbench/>
       <Stage
-        pattern={play.session.patterns.last()}
-        is_new={play.new_find is not none}
+        pattern={current.session().patterns.last()}
+        is_new={current.new_find is not none}
         is_moving={not play.is_paused}
       />
-      <Timeline machine={play.session.machine} diary={play.session.diary}/>
-      <Controls session={play.session}/>
+      <Timeline machine={current.session().machine} diary={current.session().diary}/>
+      <Controls session={current.session()}/>
     </main>
     if commands.open_sheet == :book { <Book on.close={commands.close_sheet()}/> }
     if commands.open_sheet == :help { <Help on.close={commands.close_sheet()}/> }
@@ -56,17 +57,17 @@ view Workbench() {
   <div class="workbench">
     <div
       class="tappable"
-      class.takes-presses={play.session.takes_presses()}
+      class.takes-presses={current.session().takes_presses()}
       on.pointerdown={if event.button == 0 { play.tip() }}
     >
       <MachinePicture
-        session={play.session}
+        session={current.session()}
         starred={play.advice.exit}
         presses={play.advice.presses}
       />
     </div>
-    if play.session.is_over() {
-      <Result session={play.session}/>
+    if current.session().is_over() {
+      <Result session={current.session()}/>
     } else if play.is_paused {
       <Paused/>
     }

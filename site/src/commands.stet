@@ -1,5 +1,6 @@
 // The things that have a key, and the dialogs that some of them open.
 import widgets/shortcuts { Command }
+import ./current
 import ./last_press
 import ./play
 import ./preferences
@@ -23,7 +24,7 @@ pub live all: List<Command<Action>> = [
 ]
 
 // While there's nothing to tip, Space is left to press whichever button has the focus.
-live available = @all.filter(command => command.id != :tip or play.session.takes_presses())
+live available = @all.filter(command => command.id != :tip or current.session().takes_presses())
 
 pub fn hear(key: KeyEvent) {
   last_press.hold_back(key)

@@ -1,4 +1,5 @@
 // The panel under the stage, with the coach's advice, the figures and the big button.
+import ./current
 import ./names { name_of }
 import ./play
 import ./preferences
@@ -33,7 +34,7 @@ pub view Controls(session: Session) {
 }
 
 view GameButton(is_big: Bool) {
-  if play.has_game_waiting {
+  if current.has_game_waiting {
     <button class.big={is_big} autofocus={is_big} on.click={play.return_to_game()}>
       "Back to game"
     </button>
@@ -51,7 +52,7 @@ view Figures(session: Session) {
     <div class="best">
       <dt>"Your best"</dt>
       <dd>
-        "{progress.best_at(play.counted_pace)} " <small>"at {play.counted_pace.label}"</small>
+        "{progress.best_at(current.counted_pace)} " <small>"at {current.counted_pace.label}"</small>
       </dd>
     </div>
   </dl>

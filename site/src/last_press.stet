@@ -1,13 +1,13 @@
 // A player who is keeping the beat presses Space again after the game has ended. The browser would
 // take that as a press of whichever button has the focus, or else scroll the page.
 import browser
-import ./play
+import ./current
 
 // What had the focus as the game ended, until the player moves it.
 var left_with_focus: browser.Element? = none
 
 task watch_focus {
-  run while play.session.is_over()
+  run while current.session().is_over()
 
   @left_with_focus = document.active_element
   element = @left_with_focus else return
@@ -25,7 +25,7 @@ task watch_focus {
 
 // Once a game is over, Space only presses a button that the player has gone to since.
 pub fn hold_back(key: KeyEvent) {
-  if key.key == " " and play.session.is_over() and not is_on_chosen_button() {
+  if key.key == " " and current.session().is_over() and not is_on_chosen_button() {
     key.prevent_default()
   }
 }

@@ -1,4 +1,5 @@
 // The cards that appear over the machine.
+import ./current
 import ./names { name_of }
 import ./play
 import ./session { Session }
@@ -30,8 +31,8 @@ view ResultCard(session: Session) {
     <div class="tally">
       <p class="total">"Score {session.scorecard.score()}"</p>
       <p>"{session.scorecard.met_count()} of {session.scorecard.requests.size} requests met"</p>
-      if play.is_new_best {
-        <p class="new-best">"New best at {play.counted_pace.label}!"</p>
+      if current.is_new_best {
+        <p class="new-best">"New best at {current.counted_pace.label}!"</p>
       }
     </div>
     <p>
