@@ -1,6 +1,7 @@
 import widgets/dialog
 import widgets/tooltips
 import ./book { Book }
+import ./clock
 import ./commands
 import ./controls { Controls }
 import ./current
@@ -40,7 +41,7 @@ view Page() {
       <Stage
         pattern={current.session().patterns.last()}
         is_new={current.new_find is not none}
-        is_moving={not play.is_paused}
+        is_moving={not clock.is_paused}
       />
       <Timeline machine={current.session().machine} diary={current.session().diary}/>
       <Controls session={current.session()}/>
@@ -68,7 +69,7 @@ view Workbench() {
     </div>
     if current.session().is_over() {
       <Result session={current.session()}/>
-    } else if play.is_paused {
+    } else if clock.is_paused {
       <Paused/>
     }
   </div>

@@ -1,5 +1,6 @@
 // The things that have a key, and the dialogs that some of them open.
 import widgets/shortcuts { Command }
+import ./clock
 import ./current
 import ./last_press
 import ./play
@@ -35,8 +36,8 @@ pub fn hear(key: KeyEvent) {
 pub fn run(action: Action) {
   match action {
     :tip => play.tip()
-    :turn => play.turn_by_hand()
-    :pause => play.toggle_pause()
+    :turn => clock.turn_by_hand()
+    :pause => clock.toggle_pause()
     :new_game => play.start_game()
     :sound => {
       Speaker.wake()
@@ -48,7 +49,7 @@ pub fn run(action: Action) {
 }
 
 fn open(sheet: Sheet) {
-  play.wait_for_player()
+  clock.wait_for_player()
   @open_sheet = sheet
 }
 

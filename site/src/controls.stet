@@ -1,4 +1,5 @@
 // The panel under the stage, with the coach's advice, the figures and the big button.
+import ./clock
 import ./current
 import ./names { name_of }
 import ./play
@@ -62,7 +63,7 @@ view Figures(session: Session) {
 // keyboard or from a screen reader.
 view PlayButtons(is_over: Bool) {
   if preferences.pace == :by_hand {
-    <button class="big" disabled={is_over} on.click={play.turn_by_hand()}>
+    <button class="big" disabled={is_over} on.click={clock.turn_by_hand()}>
       "Turn"<kbd aria-hidden="true">"→"</kbd>
     </button>
   }

@@ -1,4 +1,5 @@
 // The cards that appear over the machine.
+import ./clock
 import ./current
 import ./names { name_of }
 import ./play
@@ -7,7 +8,7 @@ import ./session { Session }
 pub view Paused() {
   <div class="notice paused">
     <strong>"Paused"</strong>
-    <button on.click={play.toggle_pause()}>"Carry on"</button>
+    <button on.click={clock.toggle_pause()}>"Carry on"</button>
   </div>
 }
 

@@ -1,7 +1,7 @@
 import icons { Icon }
+import ./clock
 import ./commands
 import ./pace { Pace }
-import ./play
 import ./preferences
 import ./progress
 
@@ -21,8 +21,11 @@ pub view Toolbar() {
       <span class="found-count">"{progress.found.size}"</span>
     </button>
     <div class="tools">
-      <Tool label={if play.is_paused { "Resume" } else { "Pause" }} on.press={commands.run(:pause)}>
-        <Icon name={if play.is_paused { icons.play } else { icons.pause }}/>
+      <Tool
+        label={if clock.is_paused { "Resume" } else { "Pause" }}
+        on.press={commands.run(:pause)}
+      >
+        <Icon name={if clock.is_paused { icons.play } else { icons.pause }}/>
       </Tool>
       <Tool label="New game" on.press={commands.run(:new_game)}>
         <Icon name={icons.rotate_ccw}/>
