@@ -1,10 +1,9 @@
 // The things that have a key, and the dialogs that some of them open.
 import widgets/shortcuts { Command }
 import ./clock
-import ./current
-import ./last_press
 import ./play
 import ./preferences
+import ./space_key
 import ./speaker { Speaker }
 
 pub type Action = tip | turn | pause | new_game | sound | book | help
@@ -24,11 +23,10 @@ pub live all: List<Command<Action>> = [
   Command { id: :help, label: "How to play", keys: "?" },
 ]
 
-// While there's nothing to tip, Space is left to press whichever button has the focus.
-live available = @all.filter(command => command.id != :tip or current.session().takes_presses())
+live available = @all.filter(command => command.id != :tip or space_key.tips)
 
 pub fn hear(key: KeyEvent) {
-  last_press.hold_back(key)
+  space_key.hold_back(key)
   action = @listener.press(key, @available) else return
   if action == :turn or not key.repeat { run(action) }
 }

@@ -1,7 +1,13 @@
-// A player who is keeping the beat presses Space again after the game has ended. The browser would
-// take that as a press of whichever button has the focus, or else scroll the page.
+// What Space does, outside a dialog.
+// - In a lesson, or a game that isn't over, it tips, whichever button has the focus.
+// - In a demo, it's left to the browser, which presses the button that has the focus.
+// - Once a game is over, it does nothing, unless the player has moved the focus to a button since.
+//   A player who is keeping the beat presses it again after the end, and the browser would take
+//   that as a press of whichever button has the focus, or else scroll the page.
 import browser
 import ./current
+
+pub live tips = current.session().takes_presses()
 
 // What had the focus as the game ended, until the player moves it.
 var left_with_focus: browser.Element? = none
@@ -23,7 +29,7 @@ task watch_focus {
   await sleep(forever)  // The listener lasts only as long as this task.
 }
 
-// Once a game is over, Space only presses a button that the player has gone to since.
+// Keeps a stray Space from the browser once a game is over.
 pub fn hold_back(key: KeyEvent) {
   if key.key == " " and current.session().is_over() and not is_on_chosen_button() {
     key.prevent_default()
