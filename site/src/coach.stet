@@ -3,6 +3,7 @@ import ./machine { Exit, Machine, top_exit }
 import ./names { name_of }
 import ./pattern { Pattern }
 import ./session { Session, first_marbles, most_marbles }
+import ./spacing { any_behind }
 import ./way { has_made_round, next_step }
 
 pub type Tone = plain | good | bad
@@ -146,16 +147,9 @@ fn marbles_just_lost(session: Session) -> Int? {
   arrivals.count(beat => beat == latest) - 1
 }
 
-// A marble that is one beat behind another is two exits below it, so both are due out at once.
+// Whether two marbles are ever due out at once.
 fn needs_quick_presses(pattern: Pattern) -> Bool {
-  for beat, trip in pattern.trips {
-    for later in 1..=trip / 2 {
-      next = pattern.trip_on(beat + later)
-      if next > 0 and next == trip - 2 * later { return true }
-    }
-  }
-
-  false
+  any_behind(pattern, (reached, wanted) => reached == wanted)
 }
 
 fn plain(text: Str) -> Advice { Advice { text } }

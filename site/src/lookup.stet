@@ -4,6 +4,7 @@ import ./pattern {
   round_from_its_pattern,
 }
 import ./session { fewest_marbles }
+import ./spacing { any_behind }
 
 part proofs/lookup
 
@@ -91,18 +92,12 @@ fn round_size(trips: [Trip]) -> Int? {
   none
 }
 
-// Only the highest marble can be tipped, and one that went in a beat later is two exits below it.
-// So in 744, the first 4 is carried past its exit before the 7 has left.
+// Only the highest marble can be tipped. So in 744, the first 4 is carried past its exit before the
+// 7 has left.
 fn gets_stuck(pattern: Pattern) -> Bool {
   claim result == not leave_in_order(pattern)
 
-  for beat, trip in pattern.trips {
-    for later in beat + 1..=beat + trip / 2 {
-      if 0 < pattern.trip_on(later) < trip - 2 * (later - beat) { return true }
-    }
-  }
-
-  false
+  any_behind(pattern, (reached, wanted) => reached > wanted)
 }
 
 // The machine has an exit for each trip, the round is short enough to be credited, and no marble

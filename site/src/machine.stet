@@ -6,7 +6,8 @@ pub const ticks_per_beat = 480
 
 // The screw lifts a marble past two exits in every beat. With only one, no marble could take a much
 // shorter trip than the one ahead of it, and most juggling patterns would be out of reach.
-pub const ticks_per_exit = ticks_per_beat / 2
+pub const exits_per_beat = 2
+pub const ticks_per_exit = ticks_per_beat / exits_per_beat
 
 pub const lowest_exit = 2
 pub const top_exit = 9

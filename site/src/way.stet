@@ -3,6 +3,7 @@
 import ./diary { Diary }
 import ./machine { Exit, Machine, lowest_exit, top_exit }
 import ./pattern { Pattern, Trip }
+import ./spacing
 
 // The next press on the way, and how many presses its moment needs, counting this one.
 pub data Step { exit: Exit, presses: Int }
@@ -139,7 +140,7 @@ fn Outlook.open_exits(self) -> List<Trip> {
 fn Outlook.gap(self, exit: Trip) -> Int { min(@taken.first() else exit, exit) }
 
 // Where the following marble is, at the moment when this one takes an exit.
-fn Outlook.exit_behind(self, exit: Trip) -> Int { exit - 2 * @gap(exit) }
+fn Outlook.exit_behind(self, exit: Trip) -> Int { spacing.exit_behind(exit, @gap(exit)) }
 
 fn Outlook.after(self, exit: Trip) -> Outlook {
   Outlook {
