@@ -4,7 +4,7 @@ import ./history {
   Beat, brings_back, can_follow, has_juggled, has_just_juggled, has_just_settled, is_away,
   is_settled, trip_from, trips_up_to,
 }
-import ./machine { Intake, Roller, top_exit }
+import ./machine { Intake, Machine, Roller, top_exit }
 import ./pattern { Pattern, Trip, ends_in, longest_round, only_the_latest_count, recognize }
 
 part proofs/diary
@@ -16,6 +16,16 @@ const beats_kept = 2 * longest_round + top_exit + 1
 pub type Fate = no_marble | away | caught(Roller) | clashed(Roller)
 
 pub data Line { key beat: Int, in_play: Int, fate: Fate }
+
+// The marble that went in on this line's beat, once it has left the screw. One that isn't back yet
+// is looked for among those that are rolling.
+pub fn Line.marble(self, rolling: [Roller]) -> Roller? {
+  match @fate {
+    :caught(marble) | :clashed(marble) => marble
+    :away => rolling.first_where(roller => roller.entered == @beat)
+    :no_marble => none
+  }
+}
 
 pub type Diary {
   pub readonly lines: List<Line> = [],
@@ -80,9 +90,9 @@ pub fn Diary.record(edit self, beat: Int, intake: Intake, in_play: Int) -> List<
       misses_none(found, @history, end)
     }
 
-    history = clean_trips(@lines[..last + 1])
+    trips = clean_trips(@lines[..last + 1])
     proof enough_is_kept(@lines, @history, last)
-    if recognize(history, @lines[last].in_play) is some(pattern) { found.push(pattern) }
+    if recognize(trips, @lines[last].in_play) is some(pattern) { found.push(pattern) }
   }
 
   if @lines.size > beats_kept { _ = @lines.remove(0) }
@@ -138,15 +148,24 @@ fn count_settled(lines: [Line]) -> Int {
   lines.find_where(line => line.fate is :away) else lines.size
 }
 
+// The clean trips up to the first marble that's still on the screw. Unlike a credit, this counts
+// those that aren't back yet.
+pub fn Diary.trips_made(self, machine: Machine) -> List<Trip> {
+  highest = machine.riders.first()?.entered
+  off_screw = @lines.find_where(line => line.beat == highest) else @lines.size
+  clean_trips(@lines[..off_screw], rolling: machine.rollers)
+}
+
 // The trips since the last one that clashed, or that the player left the machine to spill.
-fn clean_trips(lines: [Line]) -> List<Trip> {
-  claim result == trips_of(lines)
+fn clean_trips(lines: [Line], rolling: [Roller] = []) -> List<Trip> {
+  claim if rolling.is_empty() { result == trips_of(lines) }
 
   var trips = List<Trip>()
   for line in lines {
-    match line.fate {
-      :no_marble => trips.push(0)
-      :caught(marble) if not marble.has_spilled => trips.push(marble.exit)
+    match line.marble(rolling) {
+      some(marble) if not marble.has_spilled and line.fate is not :clashed(_) =>
+        trips.push(marble.exit)
+      none if line.fate is :no_marble => trips.push(0)
       else => trips.clear()
     }
   }

@@ -17,7 +17,7 @@ pub view Timeline(machine: Machine, diary: Diary) {
     <text class="caption" y="14">"now"</text>
     <g transform="translate({@scroll.to_fixed(1)} 0)">
       for line in diary.lines if line.beat > machine.beat() - beats_behind - top_exit {
-        <PastBeat line={line} trip={trip_from(line, machine)}/>
+        <PastBeat line={line} trip={line.marble(machine.rollers)}/>
       }
       for beat in machine.beat() + 1..=machine.beat() + top_exit + 1 {
         <ComingBeat beat={beat} marbles={machine.rollers.filter(roller => roller.due() == beat)}/>
@@ -57,15 +57,6 @@ view ComingBeat(beat: Int, marbles: List<Roller>) {
       <Marble color={marble.color} at={at} radius={9.0}/>
     }
   </g>
-}
-
-// The trip that began on a beat, once its marble has left the screw.
-fn trip_from(line: Line, machine: Machine) -> Roller? {
-  match line.fate {
-    :caught(marble) | :clashed(marble) => marble
-    :away => machine.rollers.first_where(roller => roller.entered == line.beat)
-    :no_marble => none
-  }
 }
 
 fn x_of(beat: Int) -> F64 { F64(beat) * beat_width }

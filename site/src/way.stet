@@ -14,7 +14,7 @@ pub fn next_step(machine: Machine, diary: Diary, request: Pattern) -> Step {
 
   outlook = Outlook.of(machine)
   spells = spells_of(request)
-  var made = trips_made(machine, diary)
+  var made = diary.trips_made(machine)
 
   // When only the catches remain, every open exit is as good as another.
   if spells.any(spell => contains(made, spell)) {
@@ -29,7 +29,7 @@ pub fn next_step(machine: Machine, diary: Diary, request: Pattern) -> Step {
 
 // Whether the latest trips make a whole round of a pattern, from any start.
 pub fn has_made_round(machine: Machine, diary: Diary, pattern: Pattern) -> Bool {
-  Pattern.of(trips_made(machine, diary).last_items(pattern.trips.size)) == pattern
+  Pattern.of(diary.trips_made(machine).last_items(pattern.trips.size)) == pattern
 }
 
 // A spell is just enough of a request to be credited. There's one from each start, and those that
@@ -40,24 +40,6 @@ fn spells_of(request: Pattern) -> List<List<Trip>> {
   })
 
   spells.sorted()
-}
-
-// The trips since the last clash or spill, up to the first marble that's still on the screw.
-fn trips_made(machine: Machine, diary: Diary) -> List<Trip> {
-  var trips = List<Trip>()
-  for line in diary.lines {
-    match line.fate {
-      :no_marble => trips.push(0)
-      :caught(marble) if not marble.has_spilled => trips.push(marble.exit)
-      :away => {
-        marble = machine.rollers.first_where(roller => roller.entered == line.beat) else break
-        if marble.has_spilled { trips.clear() } else { trips.push(marble.exit) }
-      }
-      else => trips.clear()
-    }
-  }
-
-  trips
 }
 
 fn contains(trips: [Trip], spell: [Trip]) -> Bool {
