@@ -1,7 +1,7 @@
 // One spell at the machine, from the first marble on. The page turns it a tick at a time, and
 // passes on the player's presses.
 import ./diary { Diary, misses_none, still_misses_none }
-import ./history { Beat, has_just_juggled, has_just_settled }
+import ./history { Beat, can_follow, has_just_juggled, has_just_settled }
 import ./machine { Intake, Machine, Roller, ticks_per_beat, ticks_per_exit }
 import ./pattern { Pattern, Trip }
 import ./requests { first_requests }
@@ -283,28 +283,103 @@ pub fn Session.advance(edit self) -> List<Event> {
     result.has(:met_request(pattern)) == (is_playing and meets(old @scorecard, result, pattern))
   }
 
-  was_over = @is_over()
-  var events = List<Event>()
-  if @machine.advance(@may_feed_next()) is some(intake) {
-    // The diary has to catch up with the machine before any other method is called.
-    found = @diary.record(@machine.beat(), intake, @machine.in_play())
+  match @mode {
+    :game if @is_over() => @turn()
+    :game => @advance_game()
+    :lesson(_) | :demo(_) => @advance_practice()
+  }
+}
 
-    // A clash shortens the row of lamps, and may end the game, so they're put out at once.
-    if intake is :clash(_) and @mode is :game and not @has_won {
-      @clashes += 1
-      @lamps = 0
-    }
+// A tick in which nothing is at stake, though patterns are still listed.
+fn Session.turn(edit self) -> List<Event> {
+  proved require @mode is not :game or @is_over()
 
-    prove @machine.history == history_after(old @machine, Event.beat(intake))
-    spec beats = @machine.history
-    events = @on_beat(intake, found)
-    proof still_misses_none(found, @patterns, beats)
+  intake = @machine.advance(@may_feed_next()) else return []
+  note_beat(edit @diary, edit @patterns, @machine, intake, @mode)
+}
+
+// A tick of a game that isn't over. So the beat that ends it is the last that counts.
+fn Session.advance_game(edit self) -> List<Event> {
+  proved require @mode is :game and not @is_over()
+
+  intake = @machine.advance(@may_feed_next()) else return []
+  var events = note_beat(edit @diary, edit @patterns, @machine, intake, @mode)
+  if intake is :clash(_) { @clashes += 1 }
+  @most_in_play = max(@most_in_play, @machine.in_play())
+
+  run = run_after(@lamps, intake, @machine)
+  (@lamps, @has_won) = (run.lamps, run.wins)
+  if run.earns_marble {
+    @machine.load()
+    events.push(:earned_marble)
   }
 
-  match @mode {
-    :game => if not was_over { events.append(keep_score(edit @scorecard, events)) }
-    :lesson(pattern) => events.append(@watch_pupil(copy pattern))
-    :demo(_) => events.append(@follow_cues())
+  events.append(keep_score(edit @scorecard, events))
+  events
+}
+
+// A tick of a lesson or a demo. On each beat, its lamps show how many trips are safely over.
+fn Session.advance_practice(edit self) -> List<Event> {
+  proved require @mode is not :game
+
+  var events = @turn()
+  if not events.is_empty() {
+    @lamps = if @slip is none { min(@diary.settled_count(), @lamp_count()) } else { 0 }
+  }
+
+  events.append(if @mode is :lesson(pattern) { @watch_pupil(copy pattern) } else { @follow_cues() })
+  events
+}
+
+// Where a run stands after a beat.
+data Run { lamps: Int, earns_marble: Bool = false, wins: Bool = false }
+
+// `machine` is as the beat has left it.
+fn run_after(lit: Int, intake: Intake, machine: Machine) -> Run {
+  // A run can't begin until the hopper is empty.
+  if not machine.hopper.is_empty() { return Run { lamps: 0 } }
+
+  (lamps, marbles) = (lamps_after(lit, intake), machine.marble_count())
+  if lamps < lamps_needed(marbles) { return Run { lamps } }
+  if marbles == most_marbles { return Run { lamps, wins: true } }
+  Run { lamps: 0, earns_marble: true }
+}
+
+// Tells the diary of the beat that the machine has just had, and lists the patterns that it
+// completes. Returns the news of both.
+fn note_beat(
+  edit diary: Diary,
+  edit listed: List<Pattern>,
+  machine: Machine,
+  intake: Intake,
+  mode: Mode,
+) -> List<Event> {
+  proved require machine.beat() == diary.history.size + 1 and can_follow(diary.history, intake)
+
+  found = diary.record(machine.beat(), intake, machine.in_play())
+  credits = list_patterns(edit listed, found, mode)
+  proof still_misses_none(found, listed, diary.history)
+  [Event.beat(intake)] + credits
+}
+
+// A pattern that goes on is announced only once.
+fn list_patterns(edit listed: List<Pattern>, found: [Pattern], mode: Mode) -> List<Event> {
+  claim every pattern in old listed + found { listed.has(pattern) }
+  claim every pattern in listed {
+    (old listed).has(pattern)
+      or (found.has(pattern) and (mode is :demo(_) or result.has(:credited(pattern))))
+  }
+
+  claim every event in result {
+    event is :credited(pattern) and found.has(pattern) and mode is not :demo(_)
+  }
+
+  var events = List<Event>()
+  for pattern in found {
+    if listed.last() == pattern { continue }
+    listed.retain(other => other != pattern)
+    listed.push(pattern)
+    if mode is not :demo(_) { events.push(:credited(pattern)) }
   }
 
   events
@@ -324,47 +399,6 @@ spec fn history_after(machine: Machine, event: Event?) -> [Beat] {
 
 spec fn is_clean_catch(event: Event?) -> Bool {
   event is some(:beat(:caught(marble))) and not marble.has_spilled
-}
-
-fn Session.on_beat(edit self, intake: Intake, found: [Pattern]) -> List<Event> {
-  proved require every pattern in found { has_just_juggled(@machine.history, pattern) }
-
-  var events: List<Event> = [:beat(intake)]
-  events.append(@list_patterns(found))
-
-  if @mode is not :game {
-    @lamps = if @slip is none { min(@diary.settled_count(), @lamp_count()) } else { 0 }
-  } else if not @has_won {
-    @most_in_play = max(@most_in_play, @machine.in_play())
-    if not @has_lost() and @extend_run(intake) { events.push(:earned_marble) }
-  }
-
-  events
-}
-
-// A pattern that goes on is announced only once.
-fn Session.list_patterns(edit self, found: [Pattern]) -> List<Event> {
-  proved require every pattern in found { has_just_juggled(@machine.history, pattern) }
-  claim identical(self, Session { ..old self, patterns: @patterns })
-  claim every pattern in old @patterns + found { @patterns.has(pattern) }
-  claim every pattern in @patterns {
-    (old @patterns).has(pattern)
-      or (found.has(pattern) and (@mode is :demo(_) or result.has(:credited(pattern))))
-  }
-
-  claim every event in result {
-    event is :credited(pattern) and found.has(pattern) and @mode is not :demo(_)
-  }
-
-  var events = List<Event>()
-  for pattern in found {
-    if @patterns.last() == pattern { continue }
-    @patterns.retain(other => other != pattern)
-    @patterns.push(pattern)
-    if @mode is not :demo(_) { events.push(:credited(pattern)) }
-  }
-
-  events
 }
 
 // Whether these events credit a request for the first time.
@@ -394,27 +428,6 @@ fn keep_score(edit scorecard: Scorecard, events: [Event]) -> List<Event> {
   }
 
   news
-}
-
-// Returns true if this beat earns a marble. A run can't begin until the hopper is empty.
-fn Session.extend_run(edit self, intake: Intake) -> Bool {
-  proved require @mode is :game and not @has_won
-
-  if not @machine.hopper.is_empty() { return false }
-  lamps = lamps_after(@lamps, intake)
-  if lamps < @lamp_count() {
-    @lamps = lamps
-    return false
-  }
-
-  if @machine.marble_count() == most_marbles {
-    (@lamps, @has_won) = (lamps, true)
-    return false
-  }
-
-  @lamps = 0
-  @machine.load()
-  true
 }
 
 // Notices a marble that has missed its exit, and starts the lesson again a little after a slip.
