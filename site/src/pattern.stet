@@ -62,15 +62,6 @@ pub fn Pattern.beats_to_earn(self) -> Int {
 // The longest round wins, so the 333 in the middle of 42333 doesn't interrupt it.
 pub fn recognize(history: [Trip], marbles: Int) -> Pattern? {
   // A pattern is credited only after a whole round of it has been followed by the same again.
-  claim if result is some(pattern) {
-    spec size = pattern.trips.size
-    spec end = history.size
-    end >= 2 * size
-      and (every at in end - size..end { history[at] == history[at - size] })
-      and is_highest_rotation(pattern.trips, history[end - size..])
-      and pattern.marbles() == marbles
-  }
-
   claim if result is some(pattern) { ends_in(history, pattern, marbles) }
 
   // Every pattern that has repeated is found, unless one with a longer round has too.

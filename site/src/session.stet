@@ -115,6 +115,7 @@ pub fn Session.takes_presses(self) -> Bool { @mode is not :demo(_) and not @is_o
 // even if a clash was already on its way.
 pub fn Session.lamp_count(self) -> Int {
   claim if @mode is :game { @lamps <= result and (@lamps == result) == @has_won }
+  claim if @mode is :game and not @has_won { result == 2 * @machine.marble_count() + 4 }
 
   match @mode {
     :game => lamps_needed(if @has_won { most_marbles } else { @machine.marble_count() })
@@ -221,19 +222,16 @@ pub fn Session.advance(edit self) -> List<Event> {
     (old @machine).hopper.is_empty()
   }
 
-  // A clean run adds a marble, or with nine it wins the game. Nothing else does either.
+  // A clean run adds a marble and puts the lamps out, or with nine it wins the game. Nothing else
+  // adds a marble or wins.
   claim if @mode is :game {
     (@machine.marble_count() > marbles) == (ends_run and marbles < 9)
       and @machine.marble_count() <= marbles + 1
       and result.has(:earned_marble) == (ends_run and marbles < 9)
+      and (if ends_run and marbles < 9 { @lamps == 0 })
   }
 
   claim @has_won == (old @has_won or (ends_run and marbles == 9))
-
-  // In a game, a marble is added only when the last lamp of a run is lit.
-  claim if old @mode is :game and @machine.marble_count() > (old self).machine.marble_count() {
-    old @lamps + 1 >= (old self).lamp_count() and @lamps == 0
-  }
 
   // Until then, each beat of a run counts.
   claim if is_counting and not ends_run and result.first() is some(:beat(intake)) {
