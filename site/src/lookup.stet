@@ -35,11 +35,11 @@ pub fn look_up(typed: Str) -> Answer {
 fn judge(trips: [Trip]) -> Answer {
   proved require not trips.is_empty()
 
-  spec has_no_slip = not trips.has(1) and ends_apart(trips)
+  spec has_no_earlier_reason = not trips.has(1) and ends_apart(trips)
   claim (result == :refused(:exit_one)) == trips.has(1)
   claim (result == :refused(:clash)) == (not trips.has(1) and not ends_apart(trips))
   claim (result == :refused(:too_long))
-    == (has_no_slip and every size in 1..=9 { not is_whole_rounds(trips, size) })
+    == (has_no_earlier_reason and every size in 1..=9 { not is_whole_rounds(trips, size) })
 
   claim if result is :found(pattern) { can_be_offered(pattern) }
 

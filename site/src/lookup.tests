@@ -27,7 +27,7 @@ test "every classic is found by its digits" {
 }
 
 test "the first reason that applies is given" {
-  for (reason, slips) in [
+  for (reason, entries) in [
     ("not_digits", "4x1 1x -3 4,2,3 ４２３ a"),
     ("exit_one", "441 1 41 44133333333"),
     ("clash", "543 30 4234 4333333333 2000000000"),
@@ -35,7 +35,7 @@ test "the first reason that applies is given" {
     ("too_few", "0 300 20 0000000000 900000000"),
     ("stuck", "744 474 522 62 933 90303"),
   ] {
-    for typed in slips.words() { expect (typed, answer(typed)) == (typed, reason) }
+    for typed in entries.words() { expect (typed, answer(typed)) == (typed, reason) }
   }
 }
 
@@ -58,7 +58,7 @@ fn can_be_learned(pattern: Pattern) -> Bool {
   false
 }
 
-// The ticket's table, the slow way. The machine itself says whether the screw can do a pattern.
+// README.md's table, the slow way. The machine itself says whether the screw can do a pattern.
 fn plain_answer(digits: Str) -> Text {
   if digits.has('1') { return "exit_one" }
 

@@ -187,12 +187,13 @@ const figures: List<List<Int>> = [
   [1, -1, 1, -1, 1, -1, 1, -1, 1, -1],
 ]
 
-// Plays figures between spells of plain juggling, which are long in some games and short in others.
+// Plays figures between stretches of plain juggling, which are long in some games and short in
+// others.
 fn agrees_with_seed(seed: Int) -> Model {
   var rng = random.new(seed), offsets = List<Int>()
-  longest_spell = [1, 8, 30, 120][rng.below(4)]
+  longest_stretch = [1, 8, 30, 120][rng.below(4)]
   while offsets.size < 300 {
-    offsets.grow_by(rng.below(longest_spell), 0)
+    offsets.grow_by(rng.below(longest_stretch), 0)
     figure = figures[rng.below(figures.size)]
     for _ in 0..1 + rng.below(4) { offsets.extend(figure) }
   }

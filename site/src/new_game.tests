@@ -108,12 +108,12 @@ fn buttons_in_reach(tab: BrowserTab) -> List<Text> {
 }
 
 type Place = machine | behind_lesson | behind_demo
-type Slip = key(u8) | click(u8)
+type Stray = key(u8) | click(u8)
 
 // No time passes, and ten moves by hand are too few to lose a game.
 test "no mix of keys and clicks loses a game, short of choosing to start again" (
   place: Place,
-  slips: [Slip; 10],
+  strays: [Stray; 10],
 ) {
   set_time_limit(120s)
   tab = start_game()
@@ -124,8 +124,8 @@ test "no mix of keys and clicks loses a game, short of choosing to start again" 
     tab.click(if place == :behind_lesson { "Learn The W" } else { "Watch The W" })
   }
 
-  for slip in slips {
-    match slip {
+  for stray in strays {
+    match stray {
       :key(number) => tab.press(keys[Int(number) % keys.size])
       :click(number) => {
         labels = buttons_in_reach(tab)
