@@ -207,46 +207,48 @@ These come from the brief, SPEC.md.
 What's called proved here holds for every input, by claims in the files that are named. Any rule that
 isn't called proved is only tested.
 
-**The machine** (machine.stet, session.stet). The first three rules that must always hold are proved.
-So is that a marble gets onto a ramp only by a press, a demo's tip or a spill, and is lost only in a
-clash. While no clash is on its way, it's proved that a press sets one up just when the rule for
-crossing out exits says so, that feeding or spilling a marble never does, and that the top exit is safe.
+**The machine** (machine.stet, session/time.stet). The first three rules that must always hold are
+proved. So is that a marble gets onto a ramp only by a press, a demo's tip or a spill, and is lost
+only in a clash. While no clash is on its way, it's proved that a press sets one up just when the rule
+for crossing out exits says so, that feeding or spilling a marble never does, and that the top exit is
+safe.
 
-**Lamps, winning and losing** (run.stet, session.stet). These rules are proved, and so is that nothing
-else changes a game's lamps, adds a marble or wins. Until a game is over, it's proved that every press
-reaches the machine. It's only tested that the lamps are still out as the last waiting marble goes in,
-and that a game can be won. So are the count of clashes and the most marbles kept going.
+**Lamps, winning and losing** (session.stet, session/lamps.stet). These rules are proved, and so is
+that nothing else changes a game's lamps, adds a marble or wins. Until a game is over, it's proved
+that every press reaches the machine. It's only tested that the lamps are still out as the last
+waiting marble goes in, and that a game can be won. So are the count of clashes and the most marbles
+kept going.
 
-**Patterns** (pattern.stet, diary.stet, session.stet). It's proved that a pattern is the same from every
-start, and never clashes however long it's juggled. It's also proved that one is credited only if the
-marbles really juggled it as the rules ask, and never in a demo. The first time in a game or a lesson,
-none is missed or credited late, and it then stays in the list of patterns juggled. The order of that
-list, the names, and that a pattern is announced only once are only tested.
+**Patterns** (pattern.stet, diary.stet, session/credits.stet). It's proved that a pattern is the same
+from every start, and never clashes however long it's juggled. It's also proved that one is credited
+only if the marbles really juggled it as the rules ask, and never in a demo. The first time in a game
+or a lesson, none is missed or credited late, and it then stays in the list of patterns juggled. The
+order of that list, the names, and that a pattern is announced only once are only tested.
 
-**The score and requests** (scorecard.stet, session.stet). It's proved which patterns count and when,
-how they and the requests add up, and that a score never falls. So is when a request is met, that a
-game's requests never change, and that lessons and demos neither score nor meet one. What a pattern is
-worth, which six requests a game gets and which is shown are only tested.
+**The score and requests** (scorecard.stet, session/score.stet). It's proved which patterns count and
+when, how they and the requests add up, and that a score never falls. So is when a request is met,
+that a game's requests never change, and that lessons and demos neither score nor meet one. What a
+pattern is worth, which six requests a game gets and which is shown are only tested.
 
-**The coach** (coach.stet, way.stet). In a game, it's proved that the star is never on an exit that the
-highest marble has passed or that would clash. It's for a request only while that's unmet and no clash
-is on its way, and is otherwise on the lowest open exit from the one that fills every beat. The rest is
-only tested: the advice, whether it has a star, the count of presses, where the star is for a request
-while the screw is empty, and that following it meets the request in the fewest presses.
+**The coach** (coach.stet, way.stet). In a game, it's proved that the star is never on an exit that
+the highest marble has passed or that would clash. It's for a request only while that's unmet and no
+clash is on its way, and is otherwise on the lowest open exit from the one that fills every beat. The
+rest is only tested: the advice, whether it has a star, the count of presses, where the star is for a
+request while the screw is empty, and that following it meets the request in the fewest presses.
 
-**Try a pattern** (lookup.stet). It's proved that a pattern which is offered is the one in the trips that
-were read, and that it has no 1, at most nine beats, two to nine marbles and no marble that gets stuck.
-One round of any such pattern finds it, from whichever start. The reasons about a 1, trips that don't
-fit and a long round are proved to be given just when the table says. Reading the trips from the text,
-the other three reasons, that several rounds find a pattern too, and that its demo and lesson work are
-only tested.
+**Try a pattern** (lookup.stet). It's proved that a pattern which is offered is the one in the trips
+that were read, and that it has no 1, at most nine beats, two to nine marbles and no marble that gets
+stuck. One round of any such pattern finds it, from whichever start. The reasons about a 1, trips that
+don't fit and a long round are proved to be given just when the table says. Reading the trips from the
+text, the other three reasons, that several rounds find a pattern too, and that its demo and lesson
+work are only tested.
 
-**The page** (app.stet, play.stet). It's proved that the page hands the book just the credited patterns
-that it hears of, and moves on from just the met requests that it hears of. That it hears of them all is
-only tested. It's proved that a game remembers whether a marble has been tipped, and that a new one
-starts only after the page has looked for one to lose and found none, or the player has agreed. Finding
-that game, and keeping it through a lesson or a demo, are only tested. The page's proofs rest on Stet's
-experimental model of a page.
+**The page** (app.stet, current.stet). It's proved that the page hands the book just the credited
+patterns that it hears of, and moves on from just the met requests that it hears of. That it hears of
+them all is only tested. It's proved that a game remembers whether a marble has been tipped, and that
+a new one starts only after the page has looked for one to lose and found none, or the player has
+agreed. Finding that game, and keeping it through a lesson or a demo, are only tested. The page's
+proofs rest on Stet's experimental model of a page.
 
 **Only tested.** Nothing is proved about how time, keys and touches become ticks and presses, or about
 what the page draws, says and sounds. The same goes for paces, bests and saving, and for a lesson's
@@ -275,16 +277,31 @@ diary are checked at run time wherever the compiler couldn't prove them.
 
 It's all in site/src. These files have no vars or views.
 
-- machine, run, diary, pattern, scorecard, requests and session are the rules. history and proofs/
-  are only for their claims.
+- machine, diary, pattern, scorecard, requests and session are the rules. A session is one game, lesson
+  or demo, and session/ has a file for each kind of rule that it keeps: time, lamps, credits, score and
+  practice.
+- history has the words in which claims say what the marbles really did, and proofs/ has lemmas.
+  Neither of them runs.
+- game adds the pace that a game counts for to its session. spacing says how far apart marbles ride.
 - names, coach, way, pace and tune decide what's said and heard, and how fast. lookup reads the
   digits that are typed in the book.
 - layout, juggling and point are geometry.
 
-play, commands, progress and preferences hold the page's state, last_press keeps a stray Space from a
-finished game, and speaker makes the sound. The rest are views, starting from app.
+These hold the page's state, and act on it.
+
+- current has the session that's on the page and any game that's waiting, and passes on what happens in
+  them. clock turns the screw, and pauses it.
+- play starts a game, a lesson or a demo, and tips. commands has the keys, and space_key says what
+  Space does.
+- progress and preferences keep what's saved. sound hands each event's notes to speaker.
+
+The rest are views, starting from app.
+
+Tests are in files that are named for their module or their subject, such as clock.tests and
+winning.tests. They share page_helpers.tests, which works the page, and rule_helpers.tests, which plays
+a session without one.
 
 The page uses Stet's look, icons, dialogs, shortcuts and tooltips. It leaves out toasts, since news
 belongs on the juggler's placard and a toast would cover the Tip button. It also leaves out
-extra/data_table, since the book is a set of picture cards with nothing to sort or filter. "Try a pattern" is
-a plain field and not a combobox, since it takes any digits and has no list to pick from.
+extra/data_table, since the book is a set of picture cards with nothing to sort or filter. "Try a
+pattern" is a plain field and not a combobox, since it takes any digits and has no list to pick from.
