@@ -57,7 +57,8 @@ These come from the brief, SPEC.md.
 
 ### Lamps, winning and losing
 
-- A game starts with three marbles, is lost with one, and is won by a clean run with nine.
+- A game starts with three marbles, is lost with one, and is won by a clean run with nine. There are
+  never more.
 - A run with n marbles needs 2n + 4 lamps. The catch that lights the last one adds a marble and puts
   them all out, or wins the game if there are nine.
 - A catch lights one lamp, even while a clash is on its way. The catch of a spilled marble neither
@@ -204,8 +205,8 @@ These come from the brief, SPEC.md.
 
 ## What's proved, and what's only tested
 
-What's called proved here holds for every input, by claims in the files that are named. Any rule that
-isn't called proved is only tested.
+What's called proved here holds for every input, by claims in the files that are named. Nothing
+else is proved.
 
 **The machine** (machine.stet, session/time.stet). The first three rules that must always hold are
 proved. So is that a marble gets onto a ramp only by a press, a demo's tip or a spill, and is lost
@@ -213,11 +214,11 @@ only in a clash. While no clash is on its way, it's proved that a press sets one
 for crossing out exits says so, that feeding or spilling a marble never does, and that the top exit is
 safe.
 
-**Lamps, winning and losing** (session.stet, session/lamps.stet). These rules are proved, and so is
-that nothing else changes a game's lamps, adds a marble or wins. Until a game is over, it's proved
-that every press reaches the machine. It's only tested that the lamps are still out as the last
-waiting marble goes in, and that a game can be won. So are the count of clashes and the most marbles
-kept going.
+**Lamps, winning and losing** (session.stet, session/lamps.stet). It's proved that a game starts,
+ends, takes in a waiting marble and changes its lamps as the rules say, and that nothing but a clean
+run adds a marble or wins. Until a game is over, it's proved that every press reaches the machine.
+It's only tested that the lamps are still out as the last waiting marble goes in, and that a game can
+be won. So are the count of clashes and the most marbles kept going.
 
 **Patterns** (pattern.stet, diary.stet, session/credits.stet). It's proved that a pattern is the same
 from every start, and never clashes however long it's juggled. It's also proved that one is credited

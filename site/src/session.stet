@@ -167,6 +167,8 @@ fn Session.turn(edit self) -> List<Event> {
   proved require @mode is not :game or @is_over()
 
   intake = @machine.advance(@may_feed_next()) else return []
+
+  // The history that the claims work out from the news is the machine's own.
   prove @machine.history == history_after(old @machine, Event.beat(intake))
   note_beat(edit @diary, edit @patterns, @machine, intake, @mode)
 }
@@ -176,6 +178,8 @@ fn Session.advance_game(edit self) -> List<Event> {
   proved require @mode is :game and not @is_over()
 
   intake = @machine.advance(@may_feed_next()) else return []
+
+  // The history that the claims work out from the news is the machine's own.
   prove @machine.history == history_after(old @machine, Event.beat(intake))
   var events = note_beat(edit @diary, edit @patterns, @machine, intake, @mode)
   if intake is :clash(_) { @clashes += 1 }
