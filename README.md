@@ -205,8 +205,8 @@ These come from the brief, SPEC.md.
 
 ## What's proved, and what's only tested
 
-What's called proved here holds for every input, by claims in the files that are named. Nothing
-else is proved.
+What's called proved here holds for every input, by claims in the files that are named. The rest is
+only tested.
 
 **The machine** (machine.stet, session/time.stet). The first three rules that must always hold are
 proved. So is that a marble gets onto a ramp only by a press, a demo's tip or a spill, and is lost
